@@ -1,0 +1,77 @@
+// pick [-0] [FOLDER]
+//
+// Shows the files below a folder on the terminal, and prints the ones that the user picks.
+import cli
+import io
+import printf
+import screen_io { ScreenIo }
+import system
+import terminal
+import extra/term_ui as ui
+import ./output
+import ./picker { Picker }
+import ./tree
+import ./view { App }
+
+// Finds a file below FOLDER, or the working folder, from a few of its letters, and prints its path.
+data Options {
+  folder: cli.File?,
+  print0: Bool,  // end each path with a NUL byte instead of a newline
+}
+
+Options is cli.Cli { folder as "FOLDER", print0 as "-0 --print0" }
+
+// How long the program has to finish after a signal such as SIGTERM.
+const time_to_stop = 5s
+
+// This is how a shell reports Ctrl-C.
+const canceled_code: u8 = 130
+
+type Failure { message: LogLine }
+
+// The screen goes to the terminal even if standard output is a pipe, as in `vim "$(pick)"`.
+fn run_on_screen(edit app: App) {
+  if not Terminal.is_terminal(:input) { _ = terminal.take_over_input() }
+  (_, received) = terminal.take_over_output(() => terminal.full_screen(time_to_stop, screen => {
+    with ScreenIo = screen.io() {
+      ui.run_without_undo(ui.Options { theme: view.theme }, (edit provider) => {
+        with ui.View = edit provider { view.show(edit app) }
+      })
+    }
+  }))
+
+  // This takes effect when main returns.
+  if received is some(signal) { Signals.exit_with_signal(signal) }
+}
+
+fn print_selection(options: Options, selection: [Text]) {
+  // On a terminal, a control character in a name would be run as a command.
+  is_for_reading = Terminal.is_terminal(:output)
+  paths =
+    selection.map(path => if is_for_reading { printf.replace_control_chars(path) } else { path })
+  terminator: output.Terminator = if options.print0 { :nul } else { :newline }
+  bytes = output.encode(options.folder?.text(), paths, terminator) catch e {
+    fail Failure { message: "{e.path} has a line break in it, so it can only be printed with -0" }
+  }
+
+  io.write_stdout(bytes) catch e { fail Failure { message: "can't print the selection: {e}" } }
+}
+
+fn run(options: Options) -> u8 {
+  top: Path = if options.folder is some(given) { given.path() } else { "." }
+  folder = io.Folder.open_to_read(top) catch e { fail Failure { message: "{e}" } }
+  listing = tree.gather(folder) catch e { fail Failure { message: "{e}" } }
+  for problem in listing.problems { Log.line("pick: {system.unquoted_line(problem)}") }
+
+  var app = App { picker: Picker.new(listing.paths) }
+  run_on_screen(edit app) catch e { fail Failure { message: "can't use the terminal: {e}" } }
+  if not app.is_accepted { return canceled_code }
+
+  print_selection(options, app.picker.selection())
+  0
+}
+
+fn main() -> u8 {
+  options = cli.read<Options>("pick") catch e { return cli.report(e) }
+  run(options) catch failure { io.report(2, "pick: {failure.message}") }
+}

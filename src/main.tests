@@ -1,0 +1,92 @@
+// These tests run the real main on a simulated machine, with its output going to a pipe.
+import extra/tui
+import server/scenarios { HostProcess, becomes_true, run_command, start_command, write_file }
+
+const down = "\x1b[B"
+
+fn with_project(scene: fn()) {
+  files: [(Str, [u8])] = [
+    ("project/README.md", "Read me first"),
+    ("project/src/main.c", "int main;"),
+    ("project/src/util.c", "int util;"),
+  ]
+  scenarios.run(main, autostart: false, files: files, scene)
+}
+
+fn screen(picker: HostProcess) -> Text {
+  var pane = tui.Pane.new(80, 24, 0)
+  _ = pane.push(picker.terminal_output().bytes)
+  pane.frame(0).text()
+}
+
+fn expect_to_show(picker: HostProcess, text: Str) {
+  expect becomes_true(5s, () => screen(picker).contains(text))
+}
+
+fn start(arguments: Str = "project") -> HostProcess {
+  picker = start_command(arguments, has_piped_output: true, has_terminal: true)
+  expect_to_show(picker, "cancel")
+  picker
+}
+
+// Types the keys, and returns the exit code and what was printed.
+fn finish(picker: HostProcess, keys: Str) -> (Int?, Text) {
+  picker.type_text(keys)
+  (picker.wait_for_exit(5s), picker.stdout())
+}
+
+test "Enter prints the path under the cursor, as seen from the working folder" with scenarios {
+  with_project(() => {
+    expect finish(start(), down + "\r") == (0, "project/src/main.c\n")
+    expect finish(start(""), "\r") == (0, "project/README.md\n")
+    expect finish(start("-0 project/src/"), "\r") == (0, "project/src/main.c\0")
+  })
+}
+
+test "Esc and Ctrl-C print nothing" with scenarios {
+  with_project(() => { expect finish(start(), each("\x1b", "\x03")) == (130, "") })
+}
+
+test "a signal prints nothing, and the shell's screen comes back" with scenarios {
+  with_project(() => {
+    picker = start()
+    picker.signal(:term)
+    expect picker.wait_for_exit(5s) == 143 and picker.stdout() == ""
+    expect not screen(picker).contains("README")
+  })
+}
+
+test "keys come from the terminal, even if standard input is a pipe" with scenarios {
+  with_project(() => {
+    picker =
+      start_command("project", piped_input: "\x03", has_piped_output: true, has_terminal: true)
+    expect_to_show(picker, "cancel")
+    expect finish(picker, "\r") == (0, "project/README.md\n")
+  })
+}
+
+test "a name with a line break is only printed with -0" with scenarios {
+  with_project(() => {
+    write_file("odd/a\nb", "")
+    expect finish(start("odd"), "\r") == (2, "")
+    expect finish(start("odd -0"), "\r") == (0, "odd/a\nb\0")
+  })
+}
+
+test "a name can't send commands to the terminal" with scenarios {
+  with_project(() => {
+    write_file("odd/a\x1b]0;title\x07", "")
+    picker = start_command("odd", has_terminal: true)
+    expect_to_show(picker, "cancel")
+    expect finish(picker, "\r").0 == 0 and not picker.terminal_output().contains("\x1b]0;")
+  })
+}
+
+test "a missing folder or terminal is an error" with scenarios {
+  with_project(() => {
+    missing = run_command("nowhere")
+    expect missing.exit_code == 2 and missing.stderr.contains("no such file or folder")
+    detached = run_command("project")
+    expect detached.exit_code == 2 and detached.stderr.contains("can't use the terminal")
+  })
+}

@@ -1,0 +1,41 @@
+// The bytes that another program gets for a selection.
+import system
+
+pub table Terminator | byte: u8 {
+  newline            | '\n'
+  nul                | 0
+}
+
+// A path has the terminator in it, so a reader would take it for two other paths.
+pub data AmbiguousPath { path: Text }
+
+// Returns a path that names the file from the working folder. `folder` is as the user gave it.
+fn from_working_folder(folder: Str?, path: Str) -> Text {
+  joined = match folder {
+    none => "{path}"
+    some(given) if given.ends_with("/") => "{given}{path}"
+    some(given) => "{given}/{path}"
+  }
+
+  // Another program would read a leading dash as an option.
+  if joined.starts_with("-") { "./{joined}" } else { joined }
+}
+
+pub fn encode(folder: Str?, paths: [Text], terminator: Terminator) -> List<u8> {
+  var output = List<u8>()
+  for path in paths {
+    bytes = system.raw_name_bytes(from_working_folder(folder, path))
+    if bytes.has(terminator.byte) { fail AmbiguousPath { path } }
+    output.extend(bytes)
+    output.push(terminator.byte)
+  }
+
+  output
+}
+
+expect encode(none, ["a", "b/c d"], :newline) == "a\nb/c d\n"
+expect encode(each("top", "top/"), ["a"], :newline) == "top/a\n"
+expect encode(none, ["-rf"], :newline) == "./-rf\n"
+expect encode(none, ["a", "b\nc"], :nul) == "a\0b\nc\0"
+expect encode(none, ["a", "b\nc"], :newline) fails AmbiguousPath { path: "b\nc" }
+expect encode(none, [system.decode_file_name([0xff])], :newline) == [0xff, '\n']
