@@ -1,0 +1,78 @@
+// Which letters a typed letter finds, and what finding them is worth.
+import unicode
+
+// A letter that directly follows the last one found. It's worth more than starting a word, so that
+// "main" prefers main.c to my_app_is_new.c.
+pub const run_points = 48
+
+// A letter that starts the name of a file or a folder.
+const name_start_points = 48
+
+// A letter that starts any other word.
+const word_start_points = 40
+
+// Any letter in the file's own name, which is the part that people remember.
+const file_name_points = 8
+
+// A small letter also finds its capital. Anything else finds only itself.
+pub fn finds(typed: Char, letter: Char) -> Bool { typed == letter or typed == to_small(letter) }
+
+fn to_small(letter: Char) -> Char {
+  if Int(letter) < 128 { letter.lower_ascii() } else { unicode.lower_char(letter) }
+}
+
+type Kind = small | capital | digit | separator
+
+fn kind_of(letter: Char) -> Kind {
+  match letter {
+    'a'..='z' => :small
+    'A'..='Z' => :capital
+    '0'..='9' => :digit
+    _ if Int(letter) < 128 => :separator
+    _ if unicode.is_upper(letter) => :capital
+    else => :small
+  }
+}
+
+table starts_word(before: Kind, letter: Kind) -> Bool {
+  _          | :separator => false
+  :separator | _          => true
+  :small     | :capital   => true
+  :digit     | :digit     => false
+  :digit     | _          => true
+  _          | :digit     => true
+  _          | _          => false
+}
+
+// Returns where the file's own name begins.
+pub fn name_start(path: [Char]) -> Size {
+  if path.find_last_where(letter => letter == '/') is some(slash) { slash + 1 } else { 0 }
+}
+
+// Returns what the letter at `at` earns by itself. The first letter that's found also pays a point
+// for each letter from there to the path's end, which favors tight matches and short names.
+pub fn letter_points(path: [Char], name_start: Size, at: Size, is_first: Bool) -> Int {
+  require at < path.size
+
+  start = if at == 0 or path[at - 1] == '/' {
+    name_start_points
+  } else if starts_word(kind_of(path[at - 1]), kind_of(path[at])) {
+    word_start_points
+  } else {
+    0
+  }
+
+  in_name = if at >= name_start { file_name_points } else { 0 }
+  distance = if is_first { path.size - at } else { 0 }
+  start + in_name - distance
+}
+
+expect finds('a', 'a') and finds('a', 'A') and finds('A', 'A') and finds('é', 'É')
+expect not finds('A', 'a') and not finds('a', 'b') and not finds('e', 'é')
+
+test "each letter of a path earns its own points" {
+  path = "ab/cD_e12".char_list()
+  points = List.filled_by(path.size, at => letter_points(path, name_start(path), at, false))
+  expect points == [48, 0, 0, 56, 48, 8, 48, 48, 8]
+  expect letter_points(path, name_start(path), 3, true) == 56 - 6
+}
