@@ -10,6 +10,7 @@ import terminal
 import extra/term_ui as ui
 import ./output
 import ./picker { Picker }
+import ./ranking { File }
 import ./tree
 import ./view { App }
 
@@ -63,7 +64,7 @@ fn run(options: Options) -> u8 {
   listing = tree.gather(folder) catch e { fail Failure { message: "{e}" } }
   for problem in listing.problems { Log.line("pick: {system.unquoted_line(problem)}") }
 
-  var app = App { picker: Picker.new(listing.paths) }
+  var app = App { picker: Picker.new(listing.paths.map(path => File { path })) }
   run_on_screen(edit app) catch e { fail Failure { message: "can't use the terminal: {e}" } }
   if not app.is_accepted { return canceled_code }
 

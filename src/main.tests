@@ -43,6 +43,12 @@ test "Enter prints the path under the cursor, as seen from the working folder" w
   })
 }
 
+test "a few letters find a file" with scenarios {
+  with_project(() => {
+    expect finish(start(), "utc\r") == (0, "project/src/util.c\n")
+  })
+}
+
 test "Esc and Ctrl-C print nothing" with scenarios {
   with_project(() => { expect finish(start(), each("\x1b", "\x03")) == (130, "") })
 }

@@ -1,6 +1,7 @@
 // What the screen shows, and what each key does.
 import extra/term_ui as ui
 import extra/tui { Style }
+import ./path_row
 import ./picker { Picker }
 
 // The list never has the focus, so its cursor is drawn as an inactive selection.
@@ -14,12 +15,35 @@ pub data App {
 
 pub fn show(edit app: App) {
   ui.intercept_keys(event => handle_key(edit app, event))
-  row = ui.list("paths", app.picker.paths.size, app.picker.cursor, takes_focus: false, at => {
-    ui.label(app.picker.paths[at])
+  query_line(edit app.picker)
+  ui.panel("Files", height: :fill, () => file_list(edit app.picker))
+  ui.label("Enter pick  Esc cancel", style: theme.muted)
+}
+
+fn query_line(edit picker: Picker) {
+  ui.row(gap: 1, padding: (1, 0), () => {
+    ui.label(">", style: theme.focus)
+    var typed = copy picker.query
+    _ = ui.text_input("query", edit typed, placeholder: "a few letters of a path")
+    picker.set_query(typed)
+    ui.label(
+      "{picker.hits.size.with_commas()}/{picker.files.size.with_commas()}",
+      style: theme.muted,
+    )
+  })
+}
+
+fn file_list(edit picker: Picker) {
+  if picker.hits.is_empty() {
+    message = if picker.files.is_empty() { "No files here" } else { "No path has those letters" }
+    return ui.label(message, style: theme.muted)
+  }
+
+  cursor = ui.list("files", picker.hits.size, picker.cursor, takes_focus: false, row => {
+    ui.styled_text(path_row.runs(picker.path_at(row), picker.highlights_at(row)), wraps: false)
   })
 
-  app.picker.move_to(row)
-  ui.label("Enter pick  Esc cancel", style: theme.muted)
+  picker.move_to(cursor)
 }
 
 // Returns false for a key that's left to the widgets.
@@ -28,6 +52,10 @@ fn handle_key(edit app: App, event: tui.Event) -> Bool {
     // An Enter that was typed before the screen appeared arrives as Ctrl-J.
     :key(:enter, :plain) | :key(:char('j'), :ctrl) => accept(edit app)
     :key(:escape, :plain) => ui.quit()
+    :key(:char('n'), :ctrl) => app.picker.move_to(app.picker.cursor + 1)
+    :key(:char('p'), :ctrl) => if app.picker.cursor > 0 {
+      app.picker.move_to(app.picker.cursor - 1)
+    }
     else => return false
   }
 

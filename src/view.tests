@@ -1,3 +1,7 @@
+import ./ranking { File }
+
+const backspace = "\x7f"
+const scrollbar = "┃"
 const up = "\x1b[A"
 const down = "\x1b[B"
 
@@ -5,7 +9,8 @@ const down = "\x1b[B"
 type Screen { app: App, session: ui.Session }
 
 fn Screen.new(paths: List<Text>, size: (Int, Int) = (60, 8)) -> Screen {
-  Screen { app: App { picker: Picker.new(paths) }, session: ui.Session.new(size, theme) }
+  picker = Picker.new(paths.map(path => File { path }))
+  Screen { app: App { picker }, session: ui.Session.new(size, theme) }
 }
 
 fn Screen.press(edit self, keys: Str) -> tui.Frame {
@@ -13,10 +18,25 @@ fn Screen.press(edit self, keys: Str) -> tui.Frame {
   @session.render((edit provider) => with ui.View = edit provider { show(edit @app) })
 }
 
-test "the arrows move the cursor, which stops at the ends" {
+// Returns the rows inside the list's border, with the lit letters in brackets.
+fn listed(frame: tui.Frame) -> List<Text> {
+  var rows = List<Text>()
+  for runs in frame.runs() {
+    line = runs.map(run => if is_lit(run.style) { "[{run.text}]" } else { run.text }).join("")
+    inside = line.replace(scrollbar, "").split_text("│").get(1) else continue
+    if not inside.is_blank() { rows.push(inside.trim()) }
+  }
+
+  rows
+}
+
+fn is_lit(style: Style) -> Bool { style.color == path_row.lit_style.color }
+
+test "the arrows, Ctrl-P and Ctrl-N move the cursor, which stops at the ends" {
   var screen = Screen(["one", "two"])
-  expect ui.highlighted_text(screen.press(up)).contains("one")
-  expect ui.highlighted_text(screen.press(down + down)).contains("two")
+  (previous, next) = each((up, down), ("\x10", "\x0e"))
+  expect ui.highlighted_text(screen.press(previous)).contains("one")
+  expect ui.highlighted_text(screen.press(next + next)).contains("two")
   expect screen.app.picker.selection() == ["two"]
 }
 
@@ -30,4 +50,22 @@ test "Enter does nothing if there's nothing to pick" {
   var screen = Screen([])
   _ = screen.press("\r")
   expect not screen.session.has_quit() and not screen.app.is_accepted
+}
+
+test "typing narrows the list and lights the letters, and deleting brings it back" {
+  var screen = Screen(["docs/naïve.md", "src/domain.c", "src/main.c"])
+  before = listed(screen.press("m"))
+  expect before == ["src/[m]ain.c", "docs/naïve.[m]d", "src/do[m]ain.c"]
+
+  narrowed = screen.press("ai")
+  expect listed(narrowed) == ["src/[mai]n.c", "src/do[mai]n.c"] and narrowed.text().contains("2/3")
+  expect listed(screen.press("z")) == ["No path has those letters"]
+  expect listed(screen.press(backspace.repeat(3))) == before
+}
+
+test "a new query puts the cursor on its best match, at the top of the screen" {
+  var screen = Screen(List.filled_by(100, n => "file{n.zero_pad(2)}"))
+  _ = screen.press(down.repeat(50))
+  expect listed(screen.press("f"))[0] == "[f]ile00"
+  expect screen.app.picker.selection() == ["file00"]
 }
