@@ -43,9 +43,21 @@ fn advance(edit column: [Cell], path: [Char], name_start: Size, at: Size, query:
   }
 }
 
+// Most paths fail this test, which is much quicker than scoring them.
+fn has_in_order(path: [Char], query: [Char]) -> Bool {
+  var found = 0
+  for letter in path {
+    if found < query.size and finds(query[found], letter) { found += 1 }
+  }
+
+  found == query.size
+}
+
 // Returns the most that the query can earn in the path, or none if its letters aren't there in
 // order.
 pub fn best_score(path: [Char], query: [Char]) -> Int? {
+  if not has_in_order(path, query) { return none }
+
   name_start = scoring.name_start(path)
   var column = first_column(query)
   for at in 0..path.size { advance(edit column, path, name_start, at, query) }
