@@ -49,8 +49,17 @@ test "a few letters find a file" with scenarios {
   })
 }
 
+test "marked files are printed in the order they were marked, even if hidden" with scenarios {
+  with_project(() => {
+    expect finish(start(), "util\t\x15read\tzzz\r")
+      == (0, "project/src/util.c\nproject/README.md\n")
+  })
+}
+
 test "Esc and Ctrl-C print nothing" with scenarios {
-  with_project(() => { expect finish(start(), each("\x1b", "\x03")) == (130, "") })
+  with_project(() => {
+    expect finish(start(), "\t" + each("\x1b", "\x03")) == (130, "")
+  })
 }
 
 test "a signal prints nothing, and the shell's screen comes back" with scenarios {

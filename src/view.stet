@@ -1,11 +1,13 @@
 // What the screen shows, and what each key does.
 import extra/term_ui as ui
-import extra/tui { Style }
+import extra/tui { Run, Style }
 import ./path_row
 import ./picker { Picker }
 
 // The list never has the focus, so its cursor is drawn as an inactive selection.
 pub const theme = ui.Theme { inactive_selection: Style { reverse: true } }
+
+const mark_style = Style { color: :green, bold: true }
 
 pub data App {
   picker: Picker,
@@ -17,7 +19,7 @@ pub fn show(edit app: App) {
   ui.intercept_keys(event => handle_key(edit app, event))
   query_line(edit app.picker)
   ui.panel("Files", height: :fill, () => file_list(edit app.picker))
-  ui.label("Enter pick  Esc cancel", style: theme.muted)
+  status_line(app.picker)
 }
 
 fn query_line(edit picker: Picker) {
@@ -40,10 +42,24 @@ fn file_list(edit picker: Picker) {
   }
 
   cursor = ui.list("files", picker.hits.size, picker.cursor, takes_focus: false, row => {
-    ui.styled_text(path_row.runs(picker.path_at(row), picker.highlights_at(row)), wraps: false)
+    mark = Run { text: if picker.is_marked_at(row) { "* " } else { "  " }, style: mark_style }
+    path = path_row.runs(picker.path_at(row), picker.highlights_at(row))
+    ui.styled_text([mark] + path, wraps: false)
   })
 
   picker.move_to(cursor)
+}
+
+fn status_line(picker: Picker) {
+  ui.row(gap: 2, padding: (1, 0), () => {
+    if not picker.marks.is_empty() {
+      hidden = picker.hidden_mark_count()
+      detail = if hidden > 0 { " ({hidden} hidden)" } else { "" }
+      ui.label("{picker.marks.size} marked{detail}", style: mark_style)
+    }
+
+    ui.label("Enter pick  Tab mark  Esc cancel", style: theme.muted, width: :fill)
+  })
 }
 
 // Returns false for a key that's left to the widgets.
@@ -52,9 +68,15 @@ fn handle_key(edit app: App, event: tui.Event) -> Bool {
     // An Enter that was typed before the screen appeared arrives as Ctrl-J.
     :key(:enter, :plain) | :key(:char('j'), :ctrl) => accept(edit app)
     :key(:escape, :plain) => ui.quit()
-    :key(:char('n'), :ctrl) => app.picker.move_to(app.picker.cursor + 1)
-    :key(:char('p'), :ctrl) => if app.picker.cursor > 0 {
-      app.picker.move_to(app.picker.cursor - 1)
+    :key(:char('n'), :ctrl) => app.picker.move_down()
+    :key(:char('p'), :ctrl) => app.picker.move_up()
+    :key(:tab, :plain) => {
+      app.picker.toggle_mark()
+      app.picker.move_down()
+    }
+    :key(:tab, :shift) => {
+      app.picker.toggle_mark()
+      app.picker.move_up()
     }
     else => return false
   }

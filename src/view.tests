@@ -2,6 +2,7 @@ import ./ranking { File }
 
 const backspace = "\x7f"
 const scrollbar = "┃"
+const shift_tab = "\x1b[Z"
 const up = "\x1b[A"
 const down = "\x1b[B"
 
@@ -68,4 +69,21 @@ test "a new query puts the cursor on its best match, at the top of the screen" {
   _ = screen.press(down.repeat(50))
   expect listed(screen.press("f"))[0] == "[f]ile00"
   expect screen.app.picker.selection() == ["file00"]
+}
+
+test "a marked file stays marked while the filter hides it" {
+  var screen = Screen(["one", "two", "zero"])
+  expect listed(screen.press("\t")) == ["* one", "two", "zero"]
+
+  filtered = screen.press("z\t")
+  expect listed(filtered) == ["* [z]ero"] and filtered.text().contains("2 marked (1 hidden)")
+
+  cleared = screen.press(backspace)
+  expect listed(cleared) == ["* one", "two", "* zero"] and not cleared.text().contains("hidden")
+}
+
+test "Tab moves down and Shift-Tab moves up, and each unmarks a marked file" {
+  var screen = Screen(["one", "two", "zero"])
+  expect listed(screen.press("\t\t" + shift_tab + shift_tab)) == ["* one", "two", "* zero"]
+  expect screen.app.picker.cursor == 0
 }

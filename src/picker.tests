@@ -1,0 +1,68 @@
+const paths: List<Text> = ["a", "a/b", "a/Ba", "ab", "b/a", "b/b.a", "bAb", "é/b"]
+
+table Letter | text: Str {
+  a          | "a"
+  b          | "b"
+  capital_a  | "A"
+  slash      | "/"
+  accent     | "é"
+}
+
+type Step = add(Letter) | delete | down | up | toggle
+
+fn Picker.rows(self) -> List<(Text, List<Size>)> {
+  List.filled_by(@hits.size, row => (copy @path_at(row), @highlights_at(row)))
+}
+
+fn has_letters(path: Str, typed: [Letter]) -> Bool {
+  var rest = path.char_list()
+  for letter in typed {
+    at = rest.find_where(char => "{char}" == letter.text or "{char}".lower_ascii() == letter.text)
+      else return false
+    rest.remove_range(0, at + 1)
+  }
+
+  true
+}
+
+test "any session keeps the rules" (steps: List<Step>) {
+  var picker = Picker.new(paths.map(path => File { path }))
+  var typed = List<Letter>(), marked = List<Text>(), cursor = 0
+  var earlier_rows = List<List<(Text, List<Size>)>>()
+  for step in steps {
+    rows = picker.rows()
+    match step {
+      :add(letter) => {
+        typed.push(letter)
+        picker.set_query(picker.query + letter.text)
+        earlier_rows.push(rows)
+        cursor = 0
+      }
+      :delete => if typed.pop() is not none {
+        picker.set_query(typed.map(letter => letter.text).join(""))
+        expect earlier_rows.pop() == picker.rows()
+        cursor = 0
+      }
+      :down => {
+        picker.move_down()
+        if cursor + 1 < rows.size { cursor += 1 }
+      }
+      :up => {
+        picker.move_up()
+        if cursor > 0 { cursor -= 1 }
+      }
+      :toggle => {
+        picker.toggle_mark()
+        if rows.get(cursor) is some((path, _)) {
+          if marked.find(path) is some(at) { _ = marked.remove(at) } else { marked.push(path) }
+        }
+      }
+    }
+
+    shown = picker.rows().map(row => row.0)
+    expect shown.sorted() == paths.filter(path => has_letters(path, typed)).sorted()
+    expect picker.hidden_mark_count() == marked.count(path => not shown.has(path))
+    expect picker.selection()
+      == if marked.is_empty() { shown[cursor..].first_items(1) } else { marked[..] }
+  }
+}
