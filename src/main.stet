@@ -60,8 +60,7 @@ fn print_selection(options: Options, selection: [Text]) {
 
 fn run(options: Options) -> u8 {
   top: Path = if options.folder is some(given) { given.path() } else { "." }
-  folder = io.Folder.open_to_read(top) catch e { fail Failure { message: "{e}" } }
-  listing = tree.gather(folder) catch e { fail Failure { message: "{e}" } }
+  listing = tree.gather(top) catch e { fail Failure { message: "{e}" } }
   for problem in listing.problems { Log.line("pick: {system.unquoted_line(problem)}") }
 
   var app = App { picker: Picker.new(listing.paths.map(path => File { path })) }

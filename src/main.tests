@@ -6,6 +6,8 @@ const down = "\x1b[B"
 
 fn with_project(scene: fn()) {
   files: [(Str, [u8])] = [
+    ("project/.git/info/exclude", "*.o"),
+    ("project/A.o", ""),
     ("project/README.md", "Read me first"),
     ("project/src/main.c", "int main;"),
     ("project/src/util.c", "int util;"),

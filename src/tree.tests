@@ -1,29 +1,94 @@
 import file_details
 import system { FakeDisk }
+import unix { FakeProcess }
 
-with Fs, Disk, FileInfo, FileControl = FakeDisk.new()
+with Fs, Disk, FileInfo, FileControl = FakeDisk.new(), Process = FakeProcess.new()
 
 fn create(files: [(Str, Str)]) {
   for (path, contents) in files { Fs.files[path] = copy contents.bytes }
 }
 
-fn listing_of(folder: Path) -> Listing { gather(io.Folder.open_to_read(folder)) }
-
 test "files at any depth are listed in order, and folders aren't" {
   create([("top/z", ""), ("top/a/b/c", ""), ("top/.hidden", ""), ("elsewhere", "")])
   io.make_folders("top/empty")
-  expect listing_of("top") == Listing { paths: [".hidden", "a/b/c", "z"] }
+  expect gather("top") == Listing { paths: [".hidden", "a/b/c", "z"] }
 }
 
 test "a link is listed, and isn't followed" {
   create([("top/a/b", "")])
   file_details.make_symlink("top", "top/a/loop")
-  expect listing_of("top").paths == ["a/b", "a/loop"]
+  expect gather("top").paths == ["a/b", "a/loop"]
 }
 
 test "a folder that can't be read is reported, and the rest is listed" {
   create([("top/locked/secret", ""), ("top/open", "")])
   Fs.denied = ["top/locked"]
-  expect listing_of("top")
+  expect gather("top")
     == Listing { paths: ["open"], problems: ["can't read locked: access is denied"] }
+}
+
+test "the nearest .gitignore decides, and only for its own folder" {
+  create([
+    ("top/.gitignore", "*.o\nbuild/\n/only_here\n"),
+    ("top/a.o", ""),
+    ("top/build/.gitignore", "!*"),
+    ("top/build/x", ""),
+    ("top/lib/.gitignore", "\u{feff}!kept.o\r\n*.c\r\n"),
+    ("top/lib/build", ""),
+    ("top/lib/kept.o", ""),
+    ("top/lib/only_here", ""),
+    ("top/lib/x.c", ""),
+    ("top/lib/x.o", ""),
+    ("top/lib2.c", ""),
+    ("top/lib2/x.c", ""),
+    ("top/only_here", ""),
+  ])
+  expect gather("top") == Listing {
+    paths: [
+      ".gitignore", "lib/.gitignore", "lib/build", "lib/kept.o", "lib/only_here", "lib2/x.c",
+      "lib2.c",
+    ],
+  }
+}
+
+test ".git is skipped, and .gitignore outranks its exclude file" {
+  create([
+    ("top/.git/info/exclude", "*.log"),
+    ("top/.gitignore", "!b.log"),
+    ("top/a.log", ""),
+    ("top/b.log", ""),
+  ])
+  expect gather("top") == Listing { paths: [".gitignore", "b.log"] }
+}
+
+test "a repository inside another has only its own rules" {
+  create([
+    ("top/.gitignore", "*.o"),
+    ("top/inner/.git", "gitdir: x"),
+    ("top/inner/a.o", ""),
+    ("top/z.o", ""),
+  ])
+  expect gather("top") == Listing { paths: [".gitignore", "inner/a.o"] }
+}
+
+test "a repository's rules hold in its subfolders, unless that folder is itself ignored" {
+  create([
+    ("top/.git/HEAD", ""),
+    ("top/.gitignore", "*.o\n/src/ui/made\nbuild\n"),
+    ("top/build/a.o", ""),
+    ("top/src/.gitignore", "*.tmp"),
+    ("top/src/ui/a.c", ""),
+    ("top/src/ui/a.o", ""),
+    ("top/src/ui/a.tmp", ""),
+    ("top/src/ui/made", ""),
+  ])
+  expect gather("top/src/ui") == Listing { paths: ["a.c"] }
+  expect gather("top/build") == Listing { paths: ["a.o"] }
+}
+
+test "rules that can't be read are reported, and hide nothing" {
+  create([("top/.gitignore", "a"), ("top/a", "")])
+  Fs.denied = ["top/.gitignore"]
+  listing = gather("top")
+  expect listing.paths == [".gitignore", "a"] and listing.problems.size == 1
 }

@@ -1,0 +1,73 @@
+"""Runs the built program, PROGRAM, on a terminal of its own, with its output going to a file."""
+import fcntl
+import os
+import re
+import select
+import struct
+import subprocess
+import tempfile
+import termios
+import time
+
+TIME_LIMIT = 60
+
+
+class Picker:
+    def __init__(self, *arguments):
+        self.terminal, device = os.openpty()
+        fcntl.ioctl(device, termios.TIOCSWINSZ, struct.pack("HHHH", 24, 100, 0, 0))
+        self.output = tempfile.TemporaryFile()
+        self.drawn = b""
+        self.process = subprocess.Popen(
+            [os.environ["PROGRAM"], *arguments],
+            stdin=device,
+            stdout=self.output,
+            stderr=device,
+            env={"TERM": "xterm", "XDG_STATE_HOME": os.path.abspath("state")},
+            start_new_session=True,
+            preexec_fn=lambda: fcntl.ioctl(0, termios.TIOCSCTTY, 0),
+        )
+        os.close(device)
+
+    def read(self, deadline):
+        """Reads what's drawn next, and returns False if the program has closed the terminal."""
+        if not select.select([self.terminal], [], [], max(deadline - time.monotonic(), 0))[0]:
+            self.process.kill()
+            raise TimeoutError(self.drawn[-2000:])
+        try:
+            more = os.read(self.terminal, 1 << 16)
+        except OSError:
+            return False
+        self.drawn += more
+        return more != b""
+
+    def wait_for(self, text):
+        deadline = time.monotonic() + TIME_LIMIT
+        while text.encode() not in re.sub(rb"\x1b\[[0-9;?]*[A-Za-z]", b"", self.drawn):
+            assert self.read(deadline), f"it ended without showing {text}: {self.drawn[-2000:]}"
+
+    def type(self, keys):
+        os.write(self.terminal, keys.encode())
+
+    def finish(self, keys):
+        """Types the keys, and returns the exit code and what was printed."""
+        self.type(keys)
+        deadline = time.monotonic() + TIME_LIMIT
+        while self.read(deadline):
+            pass
+        code = self.process.wait(TIME_LIMIT)
+        os.close(self.terminal)
+        self.output.seek(0)
+        return code, self.output.read()
+
+
+def start(*arguments):
+    picker = Picker(*arguments)
+    picker.wait_for("cancel")
+    return picker
+
+
+def write(path, contents=b""):
+    os.makedirs(os.path.dirname(path), exist_ok=True)
+    with open(path, "wb") as file:
+        file.write(contents)

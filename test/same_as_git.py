@@ -1,0 +1,59 @@
+#!/usr/bin/env python3
+"""In random repositories, marks every file that's listed, and compares them with git's own list."""
+import os
+import random
+import shutil
+import subprocess
+import sys
+
+from driver import start, write
+
+FOLDERS = [b"a", b"b", b"build", b"caf\xe9"]
+FILES = [b"x.c", b"x.o", b"keep.o", b".env", b"two words", b"line\nbreak", b"\xff.o", "é.c".encode()]
+RULES = [
+    b"*.o", b"!keep.o", b"build/", b"!build", b"/a", b"a/b", b"**/b/*.c", b"b/**", b".*",
+    b"!*.c", b"# x.c", b"x.[ch]", b"caf\xe9", b"two words ", b"/x.?",
+]
+
+if not shutil.which("git"):
+    with open(os.environ["SKIP_FILE"], "w") as reason:
+        reason.write("git isn't installed")
+    sys.exit()
+
+
+def git(folder, *arguments):
+    # The user's own settings and ignore file are left out.
+    env = {"PATH": os.environ["PATH"], "GIT_CONFIG_NOSYSTEM": "1"}
+    return subprocess.run(["git", *arguments], cwd=folder, env=env, check=True, capture_output=True).stdout
+
+
+def fill(rng, folder, depth):
+    for name in rng.sample(FILES, 4):
+        write(folder + b"/" + name)
+    write(folder + b"/.gitignore", b"\n".join(rng.sample(RULES, rng.randrange(4))))
+    for name in rng.sample(FOLDERS, 2 if depth < 3 else 0):
+        fill(rng, folder + b"/" + name, depth + 1)
+
+
+def compare(folder):
+    names = git(folder, "ls-files", "--others", "--exclude-standard", "-z").split(b"\0")[:-1]
+    # Git lists nothing in an ignored folder, where the picker shows what it was asked for.
+    if not names:
+        return
+    picker = start("-0", folder)
+    picker.wait_for(f" {len(names)}/{len(names)}")
+    code, printed = picker.finish("\t" * len(names) + "\r")
+    expected = sorted(folder + b"/" + name for name in names)
+    assert (code, sorted(printed.split(b"\0")[:-1])) == (0, expected), (folder, printed, expected)
+
+
+for seed in range(25):
+    rng = random.Random(seed)
+    top = b"repository%d" % seed
+    fill(rng, top, 0)
+    git(top, "init")
+    write(top + b"/.git/info/exclude", rng.choice(RULES))
+    compare(top)
+    for name in FOLDERS:
+        if os.path.isdir(top + b"/" + name):
+            compare(top + b"/" + name)
