@@ -10,6 +10,7 @@ import terminal
 import extra/term_ui as ui
 import ./output
 import ./picker { Picker }
+import ./preview
 import ./ranking { File }
 import ./tree
 import ./view { App }
@@ -31,12 +32,12 @@ const canceled_code: u8 = 130
 type Failure { message: LogLine }
 
 // The screen goes to the terminal even if standard output is a pipe, as in `vim "$(pick)"`.
-fn run_on_screen(edit app: App) {
+fn run_on_screen(edit app: App, top: Path) {
   if not Terminal.is_terminal(:input) { _ = terminal.take_over_input() }
   (_, received) = terminal.take_over_output(() => terminal.full_screen(time_to_stop, screen => {
     with ScreenIo = screen.io() {
       ui.run_without_undo(ui.Options { theme: view.theme }, (edit provider) => {
-        with ui.View = edit provider { view.show(edit app) }
+        with ui.View = edit provider { view.show(edit app, path => preview.load(top, path)) }
       })
     }
   }))
@@ -64,7 +65,7 @@ fn run(options: Options) -> u8 {
   for problem in listing.problems { Log.line("pick: {system.unquoted_line(problem)}") }
 
   var app = App { picker: Picker.new(listing.paths.map(path => File { path })) }
-  run_on_screen(edit app) catch e { fail Failure { message: "can't use the terminal: {e}" } }
+  run_on_screen(edit app, top) catch e { fail Failure { message: "can't use the terminal: {e}" } }
   if not app.is_accepted { return canceled_code }
 
   print_selection(options, app.picker.selection())

@@ -58,6 +58,16 @@ test "marked files are printed in the order they were marked, even if hidden" wi
   })
 }
 
+test "the file under the cursor is previewed" with scenarios {
+  with_project(() => {
+    picker = start()
+    expect_to_show(picker, "Read me first")
+    picker.type_text("util")
+    expect_to_show(picker, "int util;")
+    expect finish(picker, "\r").0 == 0
+  })
+}
+
 test "Esc and Ctrl-C print nothing" with scenarios {
   with_project(() => {
     expect finish(start(), "\t" + each("\x1b", "\x03")) == (130, "")

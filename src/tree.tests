@@ -16,7 +16,7 @@ test "files at any depth are listed in order, and folders aren't" {
 
 test "a link is listed, and isn't followed" {
   create([("top/a/b", "")])
-  file_details.make_symlink("top", "top/a/loop")
+  file_details.make_symlink("..", "top/a/loop")
   expect gather("top").paths == ["a/b", "a/loop"]
 }
 

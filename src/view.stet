@@ -3,22 +3,32 @@ import extra/term_ui as ui
 import extra/tui { Run, Style }
 import ./path_row
 import ./picker { Picker }
+import ./preview { Preview }
 
 // The list never has the focus, so its cursor is drawn as an inactive selection.
 pub const theme = ui.Theme { inactive_selection: Style { reverse: true } }
 
 const mark_style = Style { color: :green, bold: true }
 
+const scroll_rows = 5
+
 pub data App {
   picker: Picker,
+  // The view runs several times for each key, so a file is only read when the cursor comes to it.
+  previewed_path: Text? = none,
+  preview: Preview = Preview {},
   // Whether the user ended with Enter, and didn't cancel.
   is_accepted: Bool = false,
 }
 
-pub fn show(edit app: App) {
+pub fn show(edit app: App, load_preview: fn(Str) -> Preview) {
   ui.intercept_keys(event => handle_key(edit app, event))
   query_line(edit app.picker)
-  ui.panel("Files", height: :fill, () => file_list(edit app.picker))
+  ui.row(height: :fill, () => {
+    ui.panel("Files", width: :fill, height: :fill, () => file_list(edit app.picker))
+    ui.panel("Preview", width: :fill, height: :fill, () => preview_pane(edit app, load_preview))
+  })
+
   status_line(app.picker)
 }
 
@@ -50,6 +60,33 @@ fn file_list(edit picker: Picker) {
   picker.move_to(cursor)
 }
 
+fn preview_pane(edit app: App, load_preview: fn(Str) -> Preview) {
+  if app.picker.hits.is_empty() { return }
+  path = app.picker.path_at(app.picker.cursor)
+  if app.previewed_path != path {
+    app.preview = load_preview(path)
+    app.previewed_path = path
+  }
+
+  // Naming the list after the file makes each preview start at its top.
+  name = "preview of {path}"
+  lines = app.preview.lines
+  number_width = "{lines.size}".size
+  ui.scroll_list(name, lines.size + 1, takes_focus: false, row => {
+    if row < lines.size {
+      ui.row(gap: 1, () => {
+        ui.label("{row + 1}", style: theme.muted, align: :right, width: :fixed(number_width))
+        ui.label(lines[row], width: :fill)
+      })
+    } else if app.preview.note is some(note) {
+      ui.text(note, style: theme.muted)
+    }
+  })
+
+  if ui.is_pressed(:down, mods: :shift) { ui.scroll_by(name, scroll_rows) }
+  if ui.is_pressed(:up, mods: :shift) { ui.scroll_by(name, -scroll_rows) }
+}
+
 fn status_line(picker: Picker) {
   ui.row(gap: 2, padding: (1, 0), () => {
     if not picker.marks.is_empty() {
@@ -58,7 +95,11 @@ fn status_line(picker: Picker) {
       ui.label("{picker.marks.size} marked{detail}", style: mark_style)
     }
 
-    ui.label("Enter pick  Tab mark  Esc cancel", style: theme.muted, width: :fill)
+    ui.label(
+      "Enter pick  Tab mark  Shift-↑↓ scroll preview  Esc cancel",
+      style: theme.muted,
+      width: :fill,
+    )
   })
 }
 

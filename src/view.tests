@@ -3,20 +3,27 @@ import ./ranking { File }
 const backspace = "\x7f"
 const scrollbar = "┃"
 const shift_tab = "\x1b[Z"
+const shift_up = "\x1b[1;2A"
+const shift_down = "\x1b[1;2B"
+const page_down = "\x1b[6~"
 const up = "\x1b[A"
 const down = "\x1b[B"
+
+fn fake_preview(path: Str) -> Preview {
+  Preview { lines: List.filled_by(20, n => "{path} says {n + 1}."), note: "That's all." }
+}
 
 // The view, running with no terminal.
 type Screen { app: App, session: ui.Session }
 
-fn Screen.new(paths: List<Text>, size: (Int, Int) = (60, 8)) -> Screen {
+fn Screen.new(paths: List<Text>, size: (Int, Int) = (80, 8)) -> Screen {
   picker = Picker.new(paths.map(path => File { path }))
   Screen { app: App { picker }, session: ui.Session.new(size, theme) }
 }
 
 fn Screen.press(edit self, keys: Str) -> tui.Frame {
   @session.send_keys(keys)
-  @session.render((edit provider) => with ui.View = edit provider { show(edit @app) })
+  @session.render((edit provider) => with ui.View = edit provider { show(edit @app, fake_preview) })
 }
 
 // Returns the rows inside the list's border, with the lit letters in brackets.
@@ -86,4 +93,25 @@ test "Tab moves down and Shift-Tab moves up, and each unmarks a marked file" {
   var screen = Screen(["one", "two", "zero"])
   expect listed(screen.press("\t\t" + shift_tab + shift_tab)) == ["* one", "two", "* zero"]
   expect screen.app.picker.cursor == 0
+}
+
+test "the preview follows the cursor, scrolls, and starts at the top for each file" {
+  var screen = Screen(["one", "two"])
+  expect screen.press("").text().contains(" 1 one says 1.")
+  expect screen.press(shift_down).text().contains(" 6 one says 6.")
+  expect screen.press(shift_up).text().contains(" 1 one says 1.")
+  expect screen.press(shift_down.repeat(9)).text().contains("That's all.")
+  expect screen.press(down).text().contains(" 1 two says 1.")
+  expect not screen.press("x").text().contains("says")
+}
+
+test "Page Down moves through the files, and not the preview" {
+  var screen = Screen(List.filled_by(20, n => "file{n}"))
+  expect screen.press(page_down).text().contains("says 1.") and screen.app.picker.cursor > 1
+}
+
+test "any size of screen can be drawn" {
+  var screen = Screen(["a/long/path/to/a/file"], size: (each(0, 1, 5, 12), each(0, 1, 3, 5)))
+  _ = screen.press("f\t\r")
+  expect screen.app.is_accepted
 }
