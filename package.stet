@@ -5,3 +5,4 @@ limits src/main.stet
   may run nothing
   // The ignore rules can be in any folder above the one that is listed.
   may read anything
+  may edit $XDG_STATE_HOME/pick, $HOME/.local/state/pick

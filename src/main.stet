@@ -8,10 +8,11 @@ import screen_io { ScreenIo }
 import system
 import terminal
 import extra/term_ui as ui
+import ./history { History }
+import ./history_file
 import ./output
 import ./picker { Picker }
 import ./preview
-import ./ranking { File }
 import ./tree
 import ./view { App }
 
@@ -59,16 +60,34 @@ fn print_selection(options: Options, selection: [Text]) {
   io.write_stdout(bytes) catch e { fail Failure { message: "can't print the selection: {e}" } }
 }
 
-fn run(options: Options) -> u8 {
-  top: Path = if options.folder is some(given) { given.path() } else { "." }
-  listing = tree.gather(top) catch e { fail Failure { message: "{e}" } }
+// Returns the picker for the files below `top`, whose absolute path is `folder`.
+fn new_picker(top: Path, folder: Str) -> Picker {
+  listing = tree.gather(top)
   for problem in listing.problems { Log.line("pick: {system.unquoted_line(problem)}") }
 
-  var app = App { picker: Picker.new(listing.paths.map(path => File { path })) }
+  recent = history_file.load() catch e {
+    Log.line("pick: can't favor recent files: {e}")
+    History {}
+  }
+
+  Picker.new(recent.favor(folder, listing.paths, Clock.now()))
+}
+
+fn run(options: Options) -> u8 {
+  top: Path = if options.folder is some(given) { given.path() } else { "." }
+  folder = io.real_path(top) catch e { fail Failure { message: "{e}" } }
+  var app = App { picker: new_picker(top, folder) catch e { fail Failure { message: "{e}" } } }
   run_on_screen(edit app, top) catch e { fail Failure { message: "can't use the terminal: {e}" } }
   if not app.is_accepted { return canceled_code }
 
-  print_selection(options, app.picker.selection())
+  selection = app.picker.selection()
+  print_selection(options, selection)
+
+  // The user has what they came for, so this doesn't fail the run.
+  history_file.remember(folder, selection, Clock.now()) catch e {
+    Log.line("pick: can't remember this choice: {e}")
+  }
+
   0
 }
 

@@ -1,7 +1,11 @@
 // These tests run the real main on a simulated machine, with its output going to a pipe.
+import tasks
 import extra/tui
-import server/scenarios { HostProcess, becomes_true, run_command, start_command, write_file }
+import server/scenarios {
+  HostProcess, becomes_true, read_file, run_command, start_command, write_file,
+}
 
+const history_path = "home/.local/state/pick/history.json"
 const down = "\x1b[B"
 
 fn with_project(scene: fn()) {
@@ -12,7 +16,7 @@ fn with_project(scene: fn()) {
     ("project/src/main.c", "int main;"),
     ("project/src/util.c", "int util;"),
   ]
-  scenarios.run(main, autostart: false, files: files, scene)
+  scenarios.run(main, autostart: false, settings: ["HOME=home"], files: files, scene)
 }
 
 fn screen(picker: HostProcess) -> Text {
@@ -39,9 +43,12 @@ fn finish(picker: HostProcess, keys: Str) -> (Int?, Text) {
 
 test "Enter prints the path under the cursor, as seen from the working folder" with scenarios {
   with_project(() => {
-    expect finish(start(), down + "\r") == (0, "project/src/main.c\n")
-    expect finish(start(""), "\r") == (0, "project/README.md\n")
-    expect finish(start("-0 project/src/"), "\r") == (0, "project/src/main.c\0")
+    (arguments, printed) = each(
+      ("project", "project/src/main.c\n"),
+      ("", "project/src/main.c\n"),
+      ("-0 project/src/", "project/src/util.c\0"),
+    )
+    expect finish(start(arguments), down + "\r") == (0, printed)
   })
 }
 
@@ -115,5 +122,52 @@ test "a missing folder or terminal is an error" with scenarios {
     expect missing.exit_code == 2 and missing.stderr.contains("no such file or folder")
     detached = run_command("project")
     expect detached.exit_code == 2 and detached.stderr.contains("can't use the terminal")
+  })
+}
+
+// Marks all three files to see their order. That chooses them all, so do it last.
+fn listed_order() -> List<Text> {
+  finish(start(), "\t\t\t\r").1.lines().map(line => copy line.cut_last('/').1 else "")
+}
+
+test "choices are remembered for next time, from any folder, and a cancel isn't" with scenarios {
+  with_project(() => {
+    expect finish(start(), "main\r").0 == 0
+    _ = tasks.sleep(1s)
+    expect finish(start("project/src"), "util\r").0 == 0
+    expect finish(start(), "read\t\x03").0 == 130
+    expect listed_order() == ["util.c", "main.c", "README.md"]
+  })
+}
+
+test "pickers that finish at the same time keep each other's choices" with scenarios {
+  with_project(() => {
+    pickers = [(start(), "main\r"), (start(), "util\r")]
+    simulate(only: [], () => {
+      _ = tasks.map(pickers, ((picker, keys)) => finish(picker, keys))
+    })
+
+    expect listed_order().last() == "README.md"
+  })
+}
+
+test "whatever fails while a choice is saved, the earlier ones are kept" with scenarios {
+  with_project(() => {
+    expect finish(start(), "util\r").0 == 0
+    picker = start()
+    _ = simulate(() => finish(picker, "main\r"))
+    picker.signal(:kill)
+
+    expect listed_order().filter(name => name != "main.c") == ["util.c", "README.md"]
+  })
+}
+
+test "a damaged history is reported and left alone, and picking still works" with scenarios {
+  with_project(() => {
+    write_file(history_path, "shopping list")
+    picker = start()
+    expect finish(picker, "main\r") == (0, "project/src/main.c\n")
+    expect picker.terminal_output().contains("is damaged")
+    expect read_file(history_path) == "shopping list"
   })
 }

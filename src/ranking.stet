@@ -2,12 +2,16 @@
 import parallel
 import ./matching
 
-pub data File { path: Text }
+// The points that a file gets for having been chosen recently.
+pub type Boost = u8
+
+pub data File { path: Text, boost: Boost = 0 }
 
 pub data Hit {
   // The file's position among all of the files.
   file: Size,
-  score: Int,
+  // What its letters earned, plus its boost.
+  points: Int,
   // Breaks a tie in favor of the shorter path.
   length: Size,
 }
@@ -16,7 +20,11 @@ fn hit_for(file: File, position: Size, query: [Char]) -> Hit? {
   score = try matching.best_score(file.path.char_list(), query)
 
   // With nothing typed the list is for browsing, so it keeps the files' own order.
-  Hit { file: position, score, length: if query.is_empty() { 0 } else { file.path.size } }
+  Hit {
+    file: position,
+    points: score + file.boost,
+    length: if query.is_empty() { 0 } else { file.path.size },
+  }
 }
 
 // Returns the files that have the query's letters in order, with the best first.
@@ -27,6 +35,6 @@ pub fn rank(files: [File], query: Str) -> List<Hit> {
 
   // Sorts are stable, so the later one decides, and the earlier one breaks its ties.
   hits.sort_by_int(hit => hit.length)
-  hits.sort_by_int(hit => -hit.score)
+  hits.sort_by_int(hit => -hit.points)
   hits
 }

@@ -15,3 +15,13 @@ test "with nothing typed, every file is listed in its own order" {
   expect ranked(["a/long/path", "b"], "") == ["a/long/path", "b"]
   expect ranked([], each("", "a")).is_empty()
 }
+
+test "a boost settles a close call, and doesn't bury a much better match" {
+  files = [
+    File { path: "src/main.c" },
+    File { path: "mxaxixn.c", boost: 40 },
+    File { path: "test/main_test.c", boost: 10 },
+    File { path: "other.c", boost: 40 },
+  ]
+  expect rank(files, "main").map(hit => hit.file) == [2, 0, 1]
+}

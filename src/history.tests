@@ -1,0 +1,49 @@
+const today = Moment.from_seconds(1_800_000_000)
+
+fn History.boosts(self, folder: Str, paths: List<Text>) -> List<(Text, Int)> {
+  @favor(folder, paths, today).map(file => (file.path, Int(file.boost)))
+}
+
+test "a choice fades, and is forgotten after 30 days" {
+  (age, boost) = each(
+    (0s, 40),
+    (59m, 40),
+    (1h, 30),
+    (23h, 30),
+    (24h, 20),
+    (167h, 20),
+    (168h, 10),
+    (719h, 10),
+    (720h, 0),
+  )
+  var history = History {}
+  history.remember("/top", ["a"], today - age)
+  expect history.boosts("/top", ["a"]) == [("a", boost)]
+
+  history.remember("/top", ["b"], today)
+  expect history.chosen_at.has("/top/a") == (boost > 0)
+}
+
+test "the latest choice is first, and files that weren't chosen keep their order" {
+  var history = History {}
+  history.remember("/top", ["d", "gone"], today - 3m)
+  history.remember("/top", ["b"], today - 2m)
+  history.remember("/top", ["d"], today - 1m)
+  expect history.boosts("/top", ["c", "b", "a", "d"]) == [("d", 40), ("b", 40), ("c", 0), ("a", 0)]
+}
+
+test "a choice counts from any folder, but only for that file" {
+  var history = History {}
+  history.remember("/top", ["src/a"], today)
+  expect history.boosts("/top/src", ["a"]) == [("a", 40)]
+  expect history.boosts("/", ["top/src/a"]) == [("top/src/a", 40)]
+  expect history.boosts("/other", ["src/a"]) == [("src/a", 0)]
+}
+
+test "a choice that's dated in the future doesn't stay on top" {
+  var history = History {}
+  history.remember("/top", ["a"], today + day * 3650)
+  history.remember("/top", ["b"], today - 2h)
+  history.remember("/top", ["c"], today)
+  expect history.boosts("/top", ["a", "b", "c"]) == [("c", 40), ("a", 30), ("b", 30)]
+}
