@@ -10,6 +10,7 @@ pub const theme = ui.Theme { inactive_selection: Style { reverse: true } }
 
 const mark_style = Style { color: :green, bold: true }
 
+const scrollbar_width = 1
 const scroll_rows = 5
 
 pub data App {
@@ -51,13 +52,21 @@ fn file_list(edit picker: Picker) {
     return ui.label(message, style: theme.muted)
   }
 
-  cursor = ui.list("files", picker.hits.size, picker.cursor, takes_focus: false, row => {
-    mark = Run { text: if picker.is_marked_at(row) { "* " } else { "  " }, style: mark_style }
-    path = path_row.runs(picker.path_at(row), picker.highlights_at(row))
-    ui.styled_text([mark] + path, wraps: false)
-  })
+  ui.with_size((columns, _) => {
+    cursor = ui.list("files", picker.hits.size, picker.cursor, takes_focus: false, row => {
+      mark = if picker.is_marked_at(row) {
+        Run { text: "* ", style: mark_style }
+      } else {
+        Run { text: "  " }
+      }
 
-  picker.move_to(cursor)
+      room = columns - mark.text.size - scrollbar_width
+      path = path_row.runs(picker.path_at(row), picker.highlights_at(row), room)
+      ui.styled_text([mark] + path, wraps: false)
+    })
+
+    picker.move_to(cursor)
+  })
 }
 
 fn preview_pane(edit app: App, load_preview: fn(Str) -> Preview) {

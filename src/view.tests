@@ -115,3 +115,8 @@ test "any size of screen can be drawn" {
   _ = screen.press("f\t\r")
   expect screen.app.is_accepted
 }
+
+test "a long path is shortened around its lit letters" {
+  var screen = Screen(List.filled_by(9, n => "web/a/long/way/down/in/the/tree/of/folders/x{n}.c"))
+  expect listed(screen.press("webx"))[0] == "[web]…own/in/the/tree/of/folders/[x]0.c"
+}
