@@ -11,14 +11,24 @@ pub type Picker {
   // Positions in `files`, and not rows, so the filter can't disturb them. The oldest is first.
   pub readonly marks: List<Size>,
 }
+  // The list depends on nothing but the files and the query, and the files never change.
+  claim @hits == rank(@files, @query)
+  claim every method { @files == old @files }
+  claim every hit in @hits { ranking.is_hit(@files, @query, hit) }
+  claim @cursor < @hits.size or @cursor == 0
+  claim every file in @marks { file < @files.size and @marks.count_of(file) == 1 }
 
 pub fn Picker.new(take files: List<File>) -> Picker {
+  claim result.files == files and result.query == "" and result.marks.is_empty()
+
   hits = rank(files, "")
   Picker { files, query: "", hits, cursor: 0, marks: [] }
 }
 
 // The list is always worked out afresh, so it can't depend on how the query was reached.
 pub fn Picker.set_query(edit self, query: Str) {
+  claim @query == query and @marks == old @marks
+
   if query == @query { return }
   @query = query
   @hits = rank(@files, query)
@@ -26,17 +36,31 @@ pub fn Picker.set_query(edit self, query: Str) {
 }
 
 pub fn Picker.move_to(edit self, row: Size) {
+  claim @query == old @query and @marks == old @marks
+
   if row < @hits.size { @cursor = row }
 }
 
-pub fn Picker.move_down(edit self) { @move_to(@cursor + 1) }
+pub fn Picker.move_down(edit self) {
+  claim @query == old @query and @marks == old @marks
+
+  @move_to(@cursor + 1)
+}
 
 pub fn Picker.move_up(edit self) {
+  claim @query == old @query and @marks == old @marks
+
   if @cursor > 0 { @move_to(@cursor - 1) }
 }
 
 // Marks the file under the cursor, or unmarks it.
 pub fn Picker.toggle_mark(edit self) {
+  claim @query == old @query and @cursor == old @cursor
+  claim every file in 0..@files.size {
+    is_under_cursor = @cursor < @hits.size and @hits[@cursor].file == file
+    @marks.has(file) == ((old @marks).has(file) != is_under_cursor)
+  }
+
   if @hits.is_empty() { return }
   file = @hits[@cursor].file
   if @marks.has(file) { @marks.retain(marked => marked != file) } else { @marks.push(file) }
@@ -63,6 +87,9 @@ pub fn Picker.path_at(self, row: Size) -> Str {
 // Returns the positions of the characters to light up in a row's path.
 pub fn Picker.highlights_at(self, row: Size) -> List<Size> {
   require row < @hits.size
+  spec file = @files[@hits[row].file]
+  claim matching.is_placement(file.path.char_list(), @query.char_list(), result)
+  claim matching.earned(file.path.char_list(), result) + file.boost == @hits[row].points
 
   matching.best_places(@path_at(row).char_list(), @query.char_list())
     else panic("every listed path has the query's letters")
@@ -70,6 +97,21 @@ pub fn Picker.highlights_at(self, row: Size) -> List<Size> {
 
 // Returns the paths that Enter would print: the marked ones, or else the one under the cursor.
 pub fn Picker.selection(self) -> List<Text> {
+  claim if not @marks.is_empty() {
+    result.size == @marks.size and every i, file in @marks { result[i] == @files[file].path }
+  } else if not @hits.is_empty() {
+    result.size == 1 and result[0] == @files[@hits[@cursor].file].path
+  } else {
+    result.is_empty()
+  }
+
   if not @marks.is_empty() { return @marks.map(file => @files[file].path) }
   if @hits.is_empty() { [] } else { [@path_at(@cursor)] }
+}
+
+// Deleting what was typed brings back exactly the same list, whatever was marked or moved to in
+// between.
+pub proof fn same_query_gives_same_list(earlier: Picker, later: Picker) {
+  require later.files == earlier.files, later.query == earlier.query
+  claim later.hits == earlier.hits
 }

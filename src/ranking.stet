@@ -10,10 +10,16 @@ pub data File { path: Text, boost: Boost = 0 }
 pub data Hit {
   // The file's position among all of the files.
   file: Size,
-  // What its letters earned, plus its boost.
-  points: Int,
+  // What its letters earned, plus its boost. The range lets a sort negate it.
+  points: Int where it > Int.min_value(),
   // Breaks a tie in favor of the shorter path.
   length: Size,
+}
+
+pub spec fn is_hit(files: [File], query: Str, hit: Hit) -> Bool {
+  hit.file < files.size
+    and matching.best_score(files[hit.file].path.char_list(), query.char_list()) is some(score)
+    and hit.points == score + files[hit.file].boost
 }
 
 fn hit_for(file: File, position: Size, query: [Char]) -> Hit? {
@@ -29,9 +35,26 @@ fn hit_for(file: File, position: Size, query: [Char]) -> Hit? {
 
 // Returns the files that have the query's letters in order, with the best first.
 pub fn rank(files: [File], query: Str) -> List<Hit> {
+  // Every hit has the letters, and every file that has them is a hit, just once.
+  claim every hit in result { is_hit(files, query, hit) }
+  claim every position, file in files {
+    if matching.best_score(file.path.char_list(), query.char_list()) is not none {
+      result.count(hit => hit.file == position) == 1
+    }
+  }
+
+  claim every i in 1..result.size { result[i - 1].points >= result[i].points }
+
   letters = query.char_list()
   found = parallel.filled_by(files.size, position => hit_for(files[position], position, letters))
   var hits = found.filter_map(hit => hit)
+  prove every position, entry in found {
+    if entry is some(hit) { hit.file == position }
+  }
+
+  prove every i in 0..hits.size {
+    every j in 0..i { hits[j].file < hits[i].file }
+  }
 
   // Sorts are stable, so the later one decides, and the earlier one breaks its ties.
   hits.sort_by_int(hit => hit.length)
