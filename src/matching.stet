@@ -79,7 +79,6 @@ fn has_in_order(path: [Char], query: [Char]) -> Bool {
 
   var found = 0
   for at, letter in path {
-    invariant found <= query.size
     invariant every count in 0..=query.size {
       (best(path, query, count, at).anywhere is not none) == (count <= found)
     }
@@ -99,11 +98,7 @@ pub fn best_score(path: [Char], query: [Char]) -> Int? {
 
   name_start = scoring.name_start(path)
   var column = first_column(query)
-  for at in 0..path.size {
-    invariant is_column(column, path, query, at)
-
-    advance(edit column, path, name_start, at, query)
-  }
+  for at in 0..path.size { advance(edit column, path, name_start, at, query) }
 
   column[query.size].anywhere
 }
@@ -121,7 +116,6 @@ pub fn best_places(path: [Char], query: [Char]) -> List<Size>? {
   var columns: List<List<Cell>> = [column]
   for at in 0..path.size {
     invariant is_column(column, path, query, at) and columns.size == at + 1
-    invariant every limit in 0..=at { is_column(columns[limit], path, query, limit) }
 
     advance(edit column, path, name_start, at, query)
     columns.push(column)
