@@ -1,0 +1,46 @@
+#!/usr/bin/env python3
+"""Picks from a very wide tree and a very deep one, and previews a huge file."""
+import os
+import time
+
+from driver import start, write
+
+# Each of these takes well under a second. The limit only catches work that grows too fast.
+SECONDS = 15
+
+
+def expect_pick(folder, keys, expected):
+    began = time.monotonic()
+    assert start(folder).finish(keys) == (0, f"{folder}/{expected}\n".encode())
+    assert time.monotonic() - began < SECONDS, f"{folder} was too slow"
+
+
+for package in range(1000):
+    folder = f"wide/services/group{package % 30}/package{package}"
+    write(f"{folder}/.gitignore", b"*.o")
+    for file in range(100):
+        os.close(os.open(f"{folder}/handler_{file}.{'o' if file == 0 else 'c'}", os.O_CREAT))
+
+picker = start("wide")
+picker.wait_for("100,000/100,000")
+assert picker.finish("\x03") == (130, b"")
+expect_pick("wide", "package777/h42\r", "services/group27/package777/handler_42.c")
+
+# The next run starts on that choice.
+expect_pick("wide", "\r", "services/group27/package777/handler_42.c")
+
+# This path is longer than the system takes in one call, so it's made a folder at a time.
+DEPTH = 900
+top = os.getcwd()
+for name in ["deep"] + ["folder"] * DEPTH:
+    os.mkdir(name)
+    os.chdir(name)
+os.close(os.open("leaf", os.O_CREAT))
+os.chdir(top)
+expect_pick("deep", "folderleaf\r", "folder/" * DEPTH + "leaf")
+
+write("huge/log", b"a line\n" * 100_000)
+os.truncate("huge/log", 1 << 34)
+picker = start("huge")
+picker.wait_for("a line")
+assert picker.finish("\r") == (0, b"huge/log\n")
