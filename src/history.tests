@@ -1,3 +1,5 @@
+import ./ranking
+
 const today = Moment.from_seconds(1_800_000_000)
 
 fn History.boosts(self, folder: Str, paths: List<Text>) -> List<(Text, Int)> {
@@ -46,4 +48,29 @@ test "a choice that's dated in the future doesn't stay on top" {
   history.remember("/top", ["b"], today - 2h)
   history.remember("/top", ["c"], today)
   expect history.boosts("/top", ["a", "b", "c"]) == [("c", 40), ("a", 30), ("b", 30)]
+}
+
+table Name | path: Str {
+  short    | "ab"
+  nested   | "a/b"
+  apart    | "axxb"
+  long     | "xx/ab"
+  other    | "b"
+}
+
+fn History.row_of(self, name: Name, query: Str) -> Int? {
+  files = @favor("/top", Name.all.map(each_name => copy each_name.path), today)
+  ranking.rank(files, query).find_where(hit => files[hit.file].path == name.path)
+}
+
+test "choosing a file never moves it down the list" (earlier: List<(Name, u16)>, chosen: Name) {
+  var history = History {}
+  for (name, hours_ago) in earlier {
+    history.remember("/top", [name.path], today - 1h * Int(hours_ago))
+  }
+
+  query = each("", "a", "ab", "b")
+  before = history.row_of(chosen, query) else return
+  history.remember("/top", [chosen.path], today)
+  expect history.row_of(chosen, query) is some(after) and after <= before
 }

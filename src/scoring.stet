@@ -70,6 +70,15 @@ pub fn letter_points(path: [Char], name_start: Size, at: Size, is_first: Bool) -
 expect finds('a', 'a') and finds('a', 'A') and finds('A', 'A') and finds('é', 'É')
 expect not finds('A', 'a') and not finds('a', 'b') and not finds('e', 'é')
 
+test "in ASCII, only a small letter finds anything but itself" {
+  for typed in u8(0)..128 {
+    for letter in u8(0)..128 {
+      is_its_capital = typed is 'a'..='z' and letter == typed - 32
+      expect finds(Char(typed), Char(letter)) == (typed == letter or is_its_capital)
+    }
+  }
+}
+
 test "each letter of a path earns its own points" {
   path = "ab/cD_e12".char_list()
   points = List.filled_by(path.size, at => letter_points(path, name_start(path), at, false))
