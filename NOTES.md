@@ -15,3 +15,21 @@ SPEC.md is a short brief. These are the readings that the program follows until 
 4. A file that I marked stays marked until I unmark it, even while the filter hides it.
 5. What's printed is exactly what I chose, and nothing is printed if I cancel.
 6. Having chosen a file recently never pushes it down the list, and one run never wipes out another's choices.
+
+## Other rules
+- The files are gathered once, before the screen appears. Keys that are typed meanwhile count.
+- The ignore rules are each folder's `.gitignore` and a repository's `.git/info/exclude`, including those above the folder in its repository. Git's global ignore file and its index aren't read, so a tracked file that a rule matches is skipped too.
+- A `.gitignore` counts even outside a repository. Rules from outside a repository don't reach into it.
+- If the folder that's asked for is itself ignored, the rules above it don't apply.
+- A link is listed, but never followed, and its preview names its target. Folders, pipes and devices aren't listed.
+- A folder or an ignore file that can't be read is reported on standard error, and the rest is listed.
+- A space in the query is a letter like any other, and accents count: "e" doesn't find "é", unless the name spells it as an "e" and a separate accent.
+- With nothing typed, recent choices come first, from the latest back, and then the rest by name. Otherwise a tie goes to the shorter path.
+- A choice is worth 40 points for an hour, 30 for a day, 20 for a week and 10 for 30 days. A letter that starts a word is worth 40.
+- A path that's too wide loses letters that aren't lit, from the left.
+- The preview has the first 64 KiB of a file. If those have a NUL byte, it only says that the file is binary.
+- Enter does nothing if the list is empty and nothing is marked.
+- Marked files are printed in the order they were marked. Each path starts with the folder as it was given, and one that would start with a dash gets `./` before it.
+- Without `-0`, picking a name that has a line break is an error, and prints nothing.
+- Names are printed byte for byte, except to a terminal, where control characters and invalid bytes are replaced.
+- If the history can't be read or saved, there's a warning and picking still works. A damaged history is never overwritten.
