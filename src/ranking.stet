@@ -22,14 +22,26 @@ pub spec fn is_hit(files: [File], query: Str, hit: Hit) -> Bool {
     and hit.points == score + files[hit.file].boost
 }
 
+// More points come first. A tie goes to the shorter path if anything is typed, and then to the
+// earlier file.
+pub spec fn outranks(files: [File], query: Str, hit: Hit, other: Hit) -> Bool {
+  if hit.file >= files.size or other.file >= files.size { return false }
+  if hit.points != other.points { return hit.points > other.points }
+
+  length = files[hit.file].path.char_list().size
+  other_length = files[other.file].path.char_list().size
+  if query != "" and length != other_length { length < other_length } else { hit.file < other.file }
+}
+
 fn hit_for(file: File, position: Size, query: [Char]) -> Hit? {
-  score = try matching.best_score(file.path.char_list(), query)
+  path = file.path.char_list()
+  score = try matching.best_score(path, query)
 
   // With nothing typed the list is for browsing, so it keeps the files' own order.
   Hit {
     file: position,
     points: score + file.boost,
-    length: if query.is_empty() { 0 } else { file.path.size },
+    length: if query.is_empty() { 0 } else { path.size },
   }
 }
 
@@ -44,6 +56,9 @@ pub fn rank(files: [File], query: Str) -> List<Hit> {
   }
 
   claim every i in 1..result.size { result[i - 1].points >= result[i].points }
+  claim every row in 0..result.size {
+    every above in 0..row { outranks(files, query, result[above], result[row]) }
+  }
 
   letters = query.char_list()
   found = parallel.filled_by(files.size, position => hit_for(files[position], position, letters))
@@ -56,8 +71,35 @@ pub fn rank(files: [File], query: Str) -> List<Hit> {
     every j in 0..i { hits[j].file < hits[i].file }
   }
 
+  prove letters.is_empty() == (query == "")
+  prove every hit in hits {
+    hit.file < files.size
+      and hit.length == if query == "" { 0 } else { files[hit.file].path.char_list().size }
+  }
+
   // Sorts are stable, so the later one decides, and the earlier one breaks its ties.
   hits.sort_by_int(hit => hit.length)
+  prove every i in 0..hits.size {
+    every j in 0..i {
+      hits[j].length < hits[i].length
+        or (hits[j].length == hits[i].length and hits[j].file < hits[i].file)
+    }
+  }
+
   hits.sort_by_int(hit => -hit.points)
+  prove every hit in hits {
+    hit.file < files.size
+      and hit.length == if query == "" { 0 } else { files[hit.file].path.char_list().size }
+  }
+
+  prove every i in 0..hits.size {
+    every j in 0..i {
+      if hits[j].points == hits[i].points {
+        hits[j].length < hits[i].length
+          or (hits[j].length == hits[i].length and hits[j].file < hits[i].file)
+      }
+    }
+  }
+
   hits
 }

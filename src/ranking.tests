@@ -11,6 +11,10 @@ test "ties go to the shorter path, and then to the earlier one" {
   expect ranked(["long/x.c", "b/x.c", "c/x.c"], "x") == ["b/x.c", "c/x.c", "long/x.c"]
 }
 
+test "a path's length is in letters, and not in bytes" {
+  expect ranked(["abcd/x.c", "日本/x.c"], "x") == ["日本/x.c", "abcd/x.c"]
+}
+
 test "with nothing typed, every file is listed in its own order" {
   expect ranked(["a/long/path", "b"], "") == ["a/long/path", "b"]
   expect ranked([], each("", "a")).is_empty()
