@@ -15,11 +15,17 @@ pub type Picker {
   claim @hits == rank(@files, @query)
   claim every method { @files == old @files }
   claim every hit in @hits { ranking.is_hit(@files, @query, hit) }
+  claim every position, file in @files {
+    @hits.any(hit => hit.file == position)
+      == (matching.best_score(file.path.char_list(), @query.char_list()) is not none)
+  }
+
   claim @cursor < @hits.size or @cursor == 0
   claim every file in @marks { file < @files.size and @marks.count_of(file) == 1 }
 
 pub fn Picker.new(take files: List<File>) -> Picker {
   claim result.files == files and result.query == "" and result.marks.is_empty()
+  claim result.cursor == 0
 
   hits = rank(files, "")
   Picker { files, query: "", hits, cursor: 0, marks: [] }
@@ -28,6 +34,7 @@ pub fn Picker.new(take files: List<File>) -> Picker {
 // The list is always worked out afresh, so it can't depend on how the query was reached.
 pub fn Picker.set_query(edit self, query: Str) {
   claim @query == query and @marks == old @marks
+  claim @cursor == if query == old @query { old @cursor } else { 0 }
 
   if query == @query { return }
   @query = query
@@ -37,18 +44,21 @@ pub fn Picker.set_query(edit self, query: Str) {
 
 pub fn Picker.move_to(edit self, row: Size) {
   claim @query == old @query and @marks == old @marks
+  claim @cursor == if row < @hits.size { row } else { old @cursor }
 
   if row < @hits.size { @cursor = row }
 }
 
 pub fn Picker.move_down(edit self) {
   claim @query == old @query and @marks == old @marks
+  claim @cursor == max(min(old @cursor + 1, @hits.size - 1), 0)
 
   @move_to(@cursor + 1)
 }
 
 pub fn Picker.move_up(edit self) {
   claim @query == old @query and @marks == old @marks
+  claim @cursor == max(old @cursor - 1, 0)
 
   if @cursor > 0 { @move_to(@cursor - 1) }
 }
@@ -59,6 +69,13 @@ pub fn Picker.toggle_mark(edit self) {
   claim every file in 0..@files.size {
     is_under_cursor = @cursor < @hits.size and @hits[@cursor].file == file
     @marks.has(file) == ((old @marks).has(file) != is_under_cursor)
+  }
+
+  // A new mark goes last, and taking one away leaves the others in their order.
+  claim @marks == match @hits.get(@cursor) {
+    none => old @marks
+    some(hit) if (old @marks).has(hit.file) => (old @marks).filter(file => file != hit.file)
+    some(hit) => old @marks + [hit.file]
   }
 
   if @hits.is_empty() { return }
@@ -74,12 +91,15 @@ pub fn Picker.is_marked_at(self, row: Size) -> Bool {
 
 // Returns how many of the marked files the filter hides.
 pub fn Picker.hidden_mark_count(self) -> Int {
+  claim result == @marks.count(file => not @hits.any(hit => hit.file == file))
+
   letters = @query.char_list()
   @marks.count(file => matching.best_score(@files[file].path.char_list(), letters) is none)
 }
 
 pub fn Picker.path_at(self, row: Size) -> Str {
   require row < @hits.size
+  claim matching.best_score(result.char_list(), @query.char_list()) is not none
 
   @files[@hits[row].file].path
 }
