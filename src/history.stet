@@ -23,11 +23,28 @@ fn absolute(folder: Str, path: Str) -> Text { "{folder.trim_suffix("/")}/{path}"
 
 // `paths` are relative to `folder`, which is absolute.
 pub fn History.remember(edit self, folder: Str, paths: [Text], now: Moment) {
-  @chosen_at.retain((_, time) => now - time < remembered_for)
+  // These files get this date. Any other keeps its own, until that's 30 days past.
+  claim every key: Text {
+    @chosen_at.get(key)
+      == if paths.any(path => absolute(folder, path) == key) {
+        some(now)
+      } else if (old @chosen_at).get(key) is some(time) and now - time < 720h {
+        some(time)
+      } else {
+        none
+      }
+  }
 
-  // A time from a clock that was running ahead would otherwise outrank every real choice.
-  for _, edit time in @chosen_at { time = min(time, now) }
+  // A date in the future is kept as it is, since it may be this run's clock that's wrong.
+  @chosen_at.retain((_, time) => now - time < remembered_for)
   for path in paths { @chosen_at[absolute(folder, path)] = now }
+}
+
+// Returns how long ago a file was chosen, or `remembered_for` if that wasn't recently. A date in
+// the future counts by how far off it is, so that it can't outrank every real choice until then.
+fn History.age_of(self, folder: Str, path: Str, now: Moment) -> Duration {
+  time = @chosen_at.get(absolute(folder, path)) else return remembered_for
+  min((now - time).abs(), remembered_for)
 }
 
 // Returns a File for each path. The recently chosen come first, from the latest back, and the rest
@@ -35,8 +52,9 @@ pub fn History.remember(edit self, folder: Str, paths: [Text], now: Moment) {
 pub fn History.favor(self, folder: Str, take paths: List<Text>, now: Moment) -> List<File> {
   var recent = List<(Duration, File)>(), others = List<File>()
   for path in take paths {
-    if @chosen_at.get(absolute(folder, path)) is some(time) and now - time < remembered_for {
-      recent.push((now - time, File { path, boost: boost_for(now - time) }))
+    age = @age_of(folder, path, now)
+    if age < remembered_for {
+      recent.push((age, File { path, boost: boost_for(age) }))
     } else {
       others.push(File { path })
     }

@@ -47,7 +47,7 @@ test "a choice that's dated in the future doesn't stay on top" {
   history.remember("/top", ["a"], today + day * 3650)
   history.remember("/top", ["b"], today - 2h)
   history.remember("/top", ["c"], today)
-  expect history.boosts("/top", ["a", "b", "c"]) == [("c", 40), ("a", 30), ("b", 30)]
+  expect history.boosts("/top", ["a", "b", "c"]) == [("c", 40), ("b", 30), ("a", 0)]
 }
 
 table Name | path: Str {
@@ -73,4 +73,19 @@ test "choosing a file never moves it down the list" (earlier: List<(Name, u16)>,
   before = history.row_of(chosen, query) else return
   history.remember("/top", [chosen.path], today)
   expect history.row_of(chosen, query) is some(after) and after <= before
+}
+
+test "a run whose clock is far behind doesn't wipe out the other choices" {
+  var history = History {}
+  history.remember("/top", ["a"], today - 1m)
+  history.remember("/top", ["b"], Moment.epoch())
+  expect history.boosts("/top", ["a"]) == [("a", 40)]
+}
+
+test "choosing a file after the clock was set back doesn't move it down" {
+  var history = History {}
+  history.remember("/top", ["a"], today + 1m)
+  history.remember("/top", ["b"], today + 2m)
+  history.remember("/top", ["b"], today)
+  expect history.boosts("/top", ["a", "b"]) == [("b", 40), ("a", 40)]
 }
