@@ -47,11 +47,59 @@ fn History.age_of(self, folder: Str, path: Str, now: Moment) -> Duration {
   min((now - time).abs(), remembered_for)
 }
 
+// The later choice goes first, and otherwise the path that was gathered first.
+spec fn History.goes_before(
+  self,
+  folder: Str,
+  paths: [Text],
+  now: Moment,
+  path: Text,
+  other: Text,
+) -> Bool {
+  age = @age_of(folder, path, now)
+  other_age = @age_of(folder, other, now)
+  age < other_age or (age == other_age and appears_before(paths, path, other))
+}
+
 // Returns a File for each path. The recently chosen come first, from the latest back, and the rest
 // keep their order.
 pub fn History.favor(self, folder: Str, take paths: List<Text>, now: Moment) -> List<File> {
+  claim is_permutation(result.map(file => file.path), paths)
+  claim every file in result { file.boost == boost_for(@age_of(folder, file.path, now)) }
+  claim every j in 0..result.size {
+    every i in 0..j {
+      @goes_before(folder, paths, now, result[i].path, result[j].path)
+    }
+  }
+
   var recent = List<(Duration, File)>(), others = List<File>()
-  for path in take paths {
+  for at, path in take paths {
+    invariant is_permutation(
+      recent.map(entry => entry.1.path) + others.map(file => file.path),
+      (old paths)[..at],
+    )
+    invariant every entry in recent {
+      entry.0 == @age_of(folder, entry.1.path, now)
+        and entry.0 < remembered_for
+        and entry.1.boost == boost_for(entry.0)
+    }
+
+    invariant every file in others {
+      @age_of(folder, file.path, now) == remembered_for and file.boost == 0
+    }
+
+    invariant every entry in recent { (old paths)[..at].has(entry.1.path) }
+    invariant every file in others { (old paths)[..at].has(file.path) }
+    invariant every j in 0..recent.size {
+      every i in 0..j {
+        appears_before(old paths, recent[i].1.path, recent[j].1.path)
+      }
+    }
+
+    invariant every j in 0..others.size {
+      every i in 0..j { appears_before(old paths, others[i].path, others[j].path) }
+    }
+
     age = @age_of(folder, path, now)
     if age < remembered_for {
       recent.push((age, File { path, boost: boost_for(age) }))
@@ -60,6 +108,31 @@ pub fn History.favor(self, folder: Str, take paths: List<Text>, now: Moment) -> 
     }
   }
 
+  spec unsorted = recent
   recent.sort_by(((age, _)) => age)
+  proof permutation_map(recent, unsorted, entry => entry.1.path)
+  prove every j in 0..recent.size {
+    every i in 0..j { recent[i].0 <= recent[j].0 }
+  }
+
+  prove every j in 0..recent.size {
+    every i in 0..j {
+      if recent[i].0 == recent[j].0 {
+        appears_before(old paths, recent[i].1.path, recent[j].1.path)
+      }
+    }
+  }
+
+  prove every entry in recent {
+    entry.0 == @age_of(folder, entry.1.path, now) and entry.0 < remembered_for
+  }
+
+  spec rest = others.map(file => file.path)
+  prove (recent.map(((_, file)) => file) + others).map(file => file.path)
+    == recent.map(entry => entry.1.path) + rest
+  prove is_permutation(
+    recent.map(entry => entry.1.path) + rest,
+    unsorted.map(entry => entry.1.path) + rest,
+  )
   recent.map(((_, file)) => file) + others
 }

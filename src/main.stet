@@ -74,6 +74,14 @@ fn new_picker(top: Path, folder: Str) -> Picker {
 }
 
 fn run(options: Options) -> u8 {
+  // The screen starts with every path that was gathered, and none is added or repeated.
+  claim tree.gather.calls.size <= 1
+  claim before run_on_screen(app, _) {
+    any tree.gather(_) returned listing {
+      is_permutation(app.picker.files.map(file => file.path), listing.paths)
+    }
+  }
+
   top: Path = if options.folder is some(given) { given.path() } else { "." }
   folder = io.real_path(top) catch e { fail Failure { message: "{e}" } }
   var app = App { picker: new_picker(top, folder) catch e { fail Failure { message: "{e}" } } }
