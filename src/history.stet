@@ -1,6 +1,9 @@
 // When each file was last chosen, and how much that counts for.
 import json { Json }
+import ./matching
 import ./ranking { Boost, File }
+
+part proofs/history
 
 const day = 24h
 const remembered_for = day * 30
@@ -21,19 +24,29 @@ fn boost_for(age: Duration) -> Boost {
 
 fn absolute(folder: Str, path: Str) -> Text { "{folder.trim_suffix("/")}/{path}" }
 
-// `paths` are relative to `folder`, which is absolute.
-pub fn History.remember(edit self, folder: Str, paths: [Text], now: Moment) {
-  // These files get this date. Any other keeps its own, until that's 30 days past.
-  claim every key: Text {
+// The chosen files have this date. Any other keeps its own, until that's 30 days past.
+spec fn History.is_after_choosing(
+  self,
+  earlier: History,
+  folder: Str,
+  paths: [Text],
+  now: Moment,
+) -> Bool {
+  every key: Text {
     @chosen_at.get(key)
       == if paths.any(path => absolute(folder, path) == key) {
         some(now)
-      } else if (old @chosen_at).get(key) is some(time) and now - time < 720h {
+      } else if earlier.chosen_at.get(key) is some(time) and now - time < 720h {
         some(time)
       } else {
         none
       }
   }
+}
+
+// `paths` are relative to `folder`, which is absolute.
+pub fn History.remember(edit self, folder: Str, paths: [Text], now: Moment) {
+  claim @is_after_choosing(old self, folder, paths, now)
 
   // A date in the future is kept as it is, since it may be this run's clock that's wrong.
   @chosen_at.retain((_, time) => now - time < remembered_for)

@@ -75,6 +75,54 @@ test "choosing a file never moves it down the list" (earlier: List<(Name, u16)>,
   expect history.row_of(chosen, query) is some(after) and after <= before
 }
 
+// With so few letters, many paths tie.
+table Letter | text: Str {
+  a          | "a"
+  b          | "b"
+  capital_a  | "A"
+  slash      | "/"
+  wide       | "語"
+}
+
+type Word = List<Letter> where it.size <= 6
+type Query = List<Letter> where it.size <= 2
+
+// These are on each side of every step of the boost, and the last two are in the future.
+const ages = [0s, 1s, 59m, 1h, 23h, 24h, 167h, 168h, 719h, 720h, 9000h, -1s, -9000h]
+
+type AgeIndex = Int where 0 <= it < ages.size
+
+fn spelled(letters: [Letter]) -> Text { letters.map(letter => letter.text).join("") }
+
+test "among any paths, and whatever is typed, choosing a file never moves it down" (
+  files: List<(Word, AgeIndex?)>,
+  typed: Query,
+  wait: AgeIndex,
+) {
+  var history = History {}, paths = List<Text>()
+  for (word, age) in files {
+    path = spelled(word) + "x"
+    paths.push_unique(path)
+    if age is some(index) { history.chosen_at["/top/{path}"] = today - ages[index] }
+  }
+
+  query = spelled(typed)
+  for path in paths.first_items(8) {
+    // A date in the future that's never replaced comes closer, so it's only compared today.
+    is_future = history.chosen_at.get("/top/{path}") is some(time) and time > today
+    now = if is_future { today } else { today + ages[wait].abs() }
+    var later = copy history
+    later.remember("/top", [path], today)
+
+    without = history.listed("/top", paths, now, query)
+    rows = later.listed("/top", paths, now, query)
+    expect rows.sorted() == without.sorted()
+    if without.find(path) is some(before) {
+      expect rows.find(path) is some(after) and after <= before
+    }
+  }
+}
+
 test "a run whose clock is far behind doesn't wipe out the other choices" {
   var history = History {}
   history.remember("/top", ["a"], today - 1m)

@@ -1,0 +1,118 @@
+// Why choosing a file never pushes it down the list.
+part of history
+
+// The paths that a run lists for a query, from the top down.
+fn History.listed(self, folder: Str, paths: List<Text>, now: Moment, query: Str) -> List<Text> {
+  claim every path in result { paths.has(path) and score_of(path, query) is not none }
+  claim every path in paths {
+    if score_of(path, query) is not none { result.has(path) }
+  }
+
+  claim every j in 0..result.size {
+    every i in 0..j {
+      @belongs_above(folder, paths, now, query, result[i], result[j])
+    }
+  }
+
+  files = @favor(folder, paths, now)
+  hits = ranking.rank(files, query)
+  proof permutation_has_same_items(files.map(file => file.path), paths)
+  prove every path in paths {
+    any file in files { file.path == path }
+  }
+
+  prove every position, file in files {
+    if score_of(file.path, query) is not none {
+      any hit in hits { hit.file == position }
+    }
+  }
+
+  hits.map(hit => files[hit.file].path)
+}
+
+spec fn score_of(path: Text, query: Str) -> Int? {
+  matching.best_score(path.char_list(), query.char_list())
+}
+
+// The order of the list, in terms of the paths and not their positions.
+spec fn History.belongs_above(
+  self,
+  folder: Str,
+  paths: [Text],
+  now: Moment,
+  query: Str,
+  path: Text,
+  other: Text,
+) -> Bool {
+  points = (score_of(path, query) else 0) + boost_for(@age_of(folder, path, now))
+  other_points = (score_of(other, query) else 0) + boost_for(@age_of(folder, other, now))
+  if points != other_points { return points > other_points }
+  if query != "" and path.char_list().size != other.char_list().size {
+    return path.char_list().size < other.char_list().size
+  }
+
+  @goes_before(folder, paths, now, path, other)
+}
+
+// A choice makes its file no older, and no other file younger.
+proof fn ages_after_choosing(
+  earlier: History,
+  later: History,
+  chosen_in: Str,
+  chosen: [Text],
+  chosen_at: Moment,
+  folder: Str,
+  now: Moment,
+  path: Text,
+) {
+  require later.is_after_choosing(earlier, chosen_in, chosen, chosen_at), now >= chosen_at
+  claim if not chosen.any(pick => absolute(chosen_in, pick) == absolute(folder, path)) {
+    later.age_of(folder, path, now) >= earlier.age_of(folder, path, now)
+  } else if (earlier.chosen_at.get(absolute(folder, path)) else chosen_at) <= chosen_at
+      or now == chosen_at {
+    later.age_of(folder, path, now) <= earlier.age_of(folder, path, now)
+  }
+}
+
+// Whatever is typed, from whichever folder, a file that was chosen is still above each file that it
+// would have been above without that choice, apart from those that were chosen along with it.
+pub proof fn choosing_never_lowers_a_file(
+  earlier: History,
+  later: History,
+  chosen_in: Str,
+  chosen: [Text],
+  chosen_at: Moment,
+  folder: Str,
+  paths: List<Text>,
+  now: Moment,
+  query: Str,
+  path: Text,
+  other: Text,
+) {
+  require later.is_after_choosing(earlier, chosen_in, chosen, chosen_at)
+  require chosen.any(pick => absolute(chosen_in, pick) == absolute(folder, path))
+  require not chosen.any(pick => absolute(chosen_in, pick) == absolute(folder, other))
+  require paths.all_distinct(each_path => each_path)
+
+  // If the file had a date in the future, that would have come closer as time passed.
+  require now >= chosen_at
+  require if earlier.chosen_at.get(absolute(folder, path)) is some(time) {
+    time <= chosen_at or now == chosen_at
+  }
+
+  claim if earlier.listed(folder, paths, now, query) returns without
+      and later.listed(folder, paths, now, query) returns rows {
+    if appears_before(without, path, other) { appears_before(rows, path, other) }
+  }
+
+  if earlier.listed(folder, paths, now, query) returns without
+      and later.listed(folder, paths, now, query) returns rows
+      and appears_before(without, path, other) {
+    prove paths.has(path) and paths.has(other)
+    prove rows.has(path) and rows.has(other)
+    prove earlier.belongs_above(folder, paths, now, query, path, other)
+    ages_after_choosing(earlier, later, chosen_in, chosen, chosen_at, folder, now, path)
+    ages_after_choosing(earlier, later, chosen_in, chosen, chosen_at, folder, now, other)
+    prove not later.belongs_above(folder, paths, now, query, other, path)
+  }
+}
