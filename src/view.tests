@@ -1,3 +1,4 @@
+import ./model { Entry, Key, Letter, Model }
 import ./ranking { File }
 
 const backspace = "\x7f"
@@ -10,7 +11,10 @@ const up = "\x1b[A"
 const down = "\x1b[B"
 
 fn fake_preview(path: Str) -> Preview {
-  Preview { lines: List.filled_by(20, n => "{path} says {n + 1}."), note: "That's all." }
+  Preview {
+    lines: List.filled_by(20, n => "<{path}> says {n + 1}."),
+    note: "<{path}> says no more.",
+  }
 }
 
 // The view, running with no terminal.
@@ -97,11 +101,11 @@ test "Tab moves down and Shift-Tab moves up, and each unmarks a marked file" {
 
 test "the preview follows the cursor, scrolls, and starts at the top for each file" {
   var screen = Screen(["one", "two"])
-  expect screen.press("").text().contains(" 1 one says 1.")
-  expect screen.press(shift_down).text().contains(" 6 one says 6.")
-  expect screen.press(shift_up).text().contains(" 1 one says 1.")
-  expect screen.press(shift_down.repeat(9)).text().contains("That's all.")
-  expect screen.press(down).text().contains(" 1 two says 1.")
+  expect screen.press("").text().contains(" 1 <one> says 1.")
+  expect screen.press(shift_down).text().contains(" 6 <one> says 6.")
+  expect screen.press(shift_up).text().contains(" 1 <one> says 1.")
+  expect screen.press(shift_down.repeat(9)).text().contains("<one> says no more.")
+  expect screen.press(down).text().contains(" 1 <two> says 1.")
   expect not screen.press("x").text().contains("says")
 }
 
@@ -119,4 +123,128 @@ test "any size of screen can be drawn" {
 test "a long path is shortened around its lit letters" {
   var screen = Screen(List.filled_by(9, n => "web/a/long/way/down/in/the/tree/of/folders/x{n}.c"))
   expect listed(screen.press("webx"))[0] == "[web]…own/in/the/tree/of/folders/[x]0.c"
+}
+
+// One of the list's rows, as a user sees it.
+data SeenRow { path: Text, lit: List<Int>, is_marked: Bool, has_cursor: Bool }
+
+// Returns the letters of each line inside the list's border, up to the last that isn't blank.
+fn list_lines(frame: tui.Frame) -> List<List<(Char, Style)>> {
+  var lines = List<List<(Char, Style)>>()
+  for runs in frame.runs() {
+    cells = runs.flat_map(run => run.text.char_list().map(letter => (letter, run.style)))
+    if cells.first()?.0 != '│' { continue }
+
+    inside = cells[1..]
+    end = inside.find_where(cell => cell.0 is '│' | '┃') else inside.size
+    last = inside[..end].find_last_where(cell => cell.0 != ' ') else continue
+    lines.push(copy inside[..=last])
+  }
+
+  lines
+}
+
+fn seen_rows(frame: tui.Frame) -> List<SeenRow> {
+  list_lines(frame).map(line => {
+    cells = line[2..]
+    SeenRow {
+      path: cells.map(cell => "{cell.0}").join(""),
+      lit: List.filled_by(cells.size, at => Int(at)).filter(at => is_lit(cells[at].1)),
+      is_marked: line[0].0 == '*',
+      has_cursor: line[0].1.reverse,
+    }
+  })
+}
+
+fn expect_list(frame: tui.Frame, expected: Model) {
+  paths = expected.rows()
+  if paths.is_empty() {
+    expect listed(frame)
+      == [if expected.files.is_empty() { "No files here" } else { "No path has those letters" }]
+    return
+  }
+
+  // The panel is as full as it can be, with rows that follow each other, and one has the cursor.
+  rows = seen_rows(frame)
+  expect rows.size == min(paths.size, frame.rows - 4) and rows.count(row => row.has_cursor) == 1
+  top = expected.cursor - (rows.find_where(row => row.has_cursor) else 0)
+  expect top >= 0 and rows.map(row => row.path) == paths[top..].first_items(rows.size)
+
+  for row in rows {
+    letters = row.path.char_list()
+    expect model.ways(letters, expected.typed).has(row.lit)
+    expect model.points(letters, row.lit) == expected.best(row.path)
+    expect row.is_marked == expected.marked.has(row.path)
+  }
+
+  expect frame.text().contains("<{paths[expected.cursor]}> says")
+}
+
+fn expect_top_and_bottom(frame: tui.Frame, expected: Model) {
+  paths = expected.rows()
+  text = frame.text()
+  lines = text.lines()
+  expect lines[0].starts_with(" > {model.spelled(expected.typed)}")
+  expect lines[0].trim().ends_with(" {paths.size}/{expected.files.size}")
+
+  hidden = expected.marked.count(path => not paths.has(path))
+  detail = if hidden > 0 { " ({hidden} hidden)" } else { "" }
+  marks = if expected.marked.is_empty() { "" } else { "{expected.marked.size} marked{detail}  " }
+  expect lines[frame.rows - 1].starts_with(" {marks}Enter")
+}
+
+type Name = List<Letter> where it.size <= 8
+type Files = List<(Name, Bonus)> where it.size <= 12
+type Bonus = Int where 0 <= it <= 4
+type Height = Int where 5 <= it <= 10
+
+// A letter is often deleted again at once, or else most sessions would soon have an empty list.
+type Step = press(Key) | control(model.Control) | try_letter(Letter) | resize(Height)
+type Steps = List<Step> where it.size <= 30
+
+fn Screen.press_and_compare(edit self, edit expected: Model, key: Key) -> tui.Frame {
+  expected.press(key)
+  frame = @press(key.bytes())
+  expect_list(frame, expected)
+  expect_top_and_bottom(frame, expected)
+  frame
+}
+
+test "after any keys, the screen shows what a plain picker would" (
+  files: Files,
+  height: Height,
+  steps: Steps,
+) {
+  var expected = Model { files: [] }
+  for (name, bonus) in files {
+    // The last letter shows where a path ends on the screen.
+    path = model.spelled(name) + "z"
+    if expected.files.all(file => file.path != path) {
+      expected.files.push(Entry { path, boost: bonus * 10 })
+    }
+  }
+
+  picker = Picker.new(expected.files.map(file => File { path: file.path, boost: u8(file.boost) }))
+  var screen = Screen { app: App { picker }, session: ui.Session.new((80, height), theme) }
+  expect_list(screen.press(""), expected)
+  for step in steps {
+    match step {
+      :press(key) => _ = screen.press_and_compare(edit expected, key)
+      :control(control) => _ = screen.press_and_compare(edit expected, :control(control))
+      :try_letter(letter) => {
+        before = if expected.cursor == 0 { some(list_lines(screen.press(""))) } else { none }
+        _ = screen.press_and_compare(edit expected, :letter(letter))
+        after = screen.press_and_compare(edit expected, :control(:backspace))
+        if before is some(lines) { expect list_lines(after) == lines }
+      }
+      :resize(rows) => {
+        screen.session.resize((80, rows))
+        expect_list(screen.press(""), expected)
+      }
+    }
+  }
+
+  _ = screen.press("\r")
+  expect screen.app.picker.selection() == expected.selection()
+  expect screen.app.is_accepted == not expected.selection().is_empty()
 }
