@@ -1,7 +1,11 @@
 fn drawn(path: Str, highlights: [Size], columns: Int) -> Text {
-  runs(path, highlights, columns)
-    .map(run => if run.style == lit_style { "[{run.text}]" } else { run.text })
-    .join("")
+  lines(path, highlights, columns)
+    .map(
+      line => line
+        .map(run => if run.style == lit_style { "[{run.text}]" } else { run.text })
+        .join("")
+    )
+    .join("\n")
 }
 
 test "a path that fits is whole" {
@@ -16,6 +20,13 @@ test "a long path keeps its lit letters and its end" {
   expect drawn("src/very/deep/main.c", [0, 1, 2, 14], 12) == "[src]…p/[m]ain.c"
   expect drawn("one/two/three/main.c", [4, 14], 9) == "…[t]…[m]ain.c"
   expect drawn("日本語/a", [], 6) == "…語/a"
+}
+
+test "lit letters that don't fit on one line go on to the next" {
+  expect drawn("one/two/three/main.c", [4, 5, 6, 7, 8], 7) == "…[two/t]…"
+  expect drawn("one/two/three/main.c", [4, 5, 6, 7, 8], 6) == "…[two/t]\n…ain.c"
+  expect drawn("a語 b", [0, 1, 2, 3], 2) == "[a]\n[語]\n[ b]"
+  expect drawn("ae\u{301}", [0, 1], 1) == "[a]\n[e\u{301}]"
 }
 
 table Piece | text: Str {
@@ -34,7 +45,40 @@ test "exactly the highlighted letters are lit, and they fit if there's room for 
 
   // At worst there's an ellipsis on each side of every lit letter.
   columns = tui.display_width(lit) + highlights.size + 1 + Int(spare % 8)
-  row = runs(path, highlights, columns)
+  [row] = lines(path, highlights, columns) else panic("there's room for it on one line")
   expect row.filter(run => run.style == lit_style).map(run => run.text).join("") == lit
   expect tui.row_width(row) <= columns
+}
+
+type Columns = Int where 2 <= it <= 12
+
+test "however narrow the row, each lit letter is in sight, and an ellipsis marks each gap" (
+  pieces: List<(Piece, Bool)>,
+  columns: Columns,
+) {
+  path = pieces.map(piece => piece.0.text).join("")
+  highlights = List.filled_by(pieces.size, at => Size(at)).filter(at => pieces[at].1)
+  drawn_lines = lines(path, highlights, columns)
+  expect drawn_lines.all(line => tui.row_width(line) <= columns)
+
+  // Each stretch of lit letters is whole. Any other may have an ellipsis in place of its start.
+  letters = drawn_lines.flat_map(
+    line => line.flat_map(
+      run => run.text.char_list().map(letter => ("{letter}", run.style == lit_style))
+    )
+  )
+  seen = letters
+    .chunks_by(letter => letter.1)
+    .map(stretch => (stretch.map(letter => letter.0).join(""), stretch[0].1))
+  whole = pieces
+    .chunks_by(piece => piece.1)
+    .map(stretch => (stretch.map(piece => piece.0.text).join(""), stretch[0].1))
+  expect seen.map(stretch => stretch.1) == whole.map(stretch => stretch.1)
+  for at, (text, is_lit) in seen {
+    if not is_lit and text.strip_prefix("…") is some(end) {
+      expect whole[at].0.ends_with(end) and end != whole[at].0
+    } else {
+      expect text == whole[at].0
+    }
+  }
 }

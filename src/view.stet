@@ -10,6 +10,9 @@ pub const theme = ui.Theme { inactive_selection: Style { reverse: true } }
 
 const mark_style = Style { color: :green, bold: true }
 
+// Stands in the mark's place on a row's later lines, so that they aren't taken for other files.
+const continuation = Run { text: "↳ ", style: theme.muted }
+
 const scrollbar_width = 1
 const scroll_rows = 5
 
@@ -61,8 +64,10 @@ fn file_list(edit picker: Picker) {
       }
 
       room = columns - mark.text.size - scrollbar_width
-      path = path_row.runs(picker.path_at(row), picker.highlights_at(row), room)
-      ui.styled_text([mark] + path, wraps: false)
+      lines = path_row.lines(picker.path_at(row), picker.highlights_at(row), room)
+      for index, line in lines {
+        ui.styled_text([if index == 0 { mark } else { continuation }] + line, wraps: false)
+      }
     })
 
     picker.move_to(cursor)

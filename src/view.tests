@@ -125,6 +125,42 @@ test "a long path is shortened around its lit letters" {
   expect listed(screen.press("webx"))[0] == "[web]…own/in/the/tree/of/folders/[x]0.c"
 }
 
+const templates = "services/billing/invoices/templates"
+
+test "a row whose lit letters don't fit on one line goes on to the next" {
+  var screen = Screen([
+    "{templates}/monthly_statement_summary.html",
+    "{templates}/monthly_statement_summary.json",
+  ])
+  frame = screen.press("billing/invoices/templates/monthly\t")
+  expect listed(frame) == [
+    "* services/[billing/invoices/templates]",
+    "↳ [/monthly]_statement_summary.html",
+    "services/[billing/invoices/templates]",
+    "↳ [/monthly]_statement_summary.json",
+  ]
+
+  highlighted = ui.highlighted_text(frame)
+  expect highlighted.lines().size == 2 and highlighted.contains(".json")
+}
+
+test "on any width of screen, the row under the cursor shows every lit letter" {
+  paths = List.filled_by(20, n => "{templates}/monthly_{n.zero_pad(2)}.html")
+  query = each("billing/invoices/templates/monthly", "svcsblngnvcstmpltsmnthly")
+  var screen = Screen(paths, size: (each(20, 33, 50, 79, 80, 81, 82, 83), 16))
+  _ = screen.press(query)
+  for keys in ["", down, page_down, down.repeat(20), up] {
+    cursor_runs = screen.press(keys).runs().flat_map(runs => runs.filter(run => run.style.reverse))
+    expect cursor_runs.filter(run => is_lit(run.style)).map(run => run.text).join("") == query
+  }
+}
+
+test "a row that's taller than the list shows its first lines, and can be passed" {
+  var screen = Screen(["1/{templates}", "2/{templates}"], size: (24, 6))
+  expect listed(screen.press(templates)) == ["1/[servi]", "↳ [ces/bil]"]
+  expect listed(screen.press(down)) == ["2/[servi]", "↳ [ces/bil]"]
+}
+
 // One of the list's rows, as a user sees it.
 data SeenRow { path: Text, lit: List<Int>, is_marked: Bool, has_cursor: Bool }
 
