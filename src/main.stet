@@ -48,6 +48,14 @@ fn run_on_screen(edit app: App, top: Path) {
 }
 
 fn print_selection(options: Options, selection: [Text]) {
+  claim if succeeds and Terminal.is_terminal(:output) returned false {
+    io.printed() == output.encode(
+      options.folder?.text(),
+      selection,
+      if options.print0 { :nul } else { :newline },
+    )
+  }
+
   // On a terminal, a control character in a name would be run as a command.
   is_for_reading = Terminal.is_terminal(:output)
   paths =
@@ -81,6 +89,16 @@ fn run(options: Options) -> u8 {
       is_permutation(app.picker.files.map(file => file.path), listing.paths)
     }
   }
+
+  // A run that ends with 0 has printed once, and a cancel prints nothing.
+  claim if succeeds {
+    print_selection.calls.size == if result == 0 { 1 } else { 0 }
+  }
+
+  claim never uses Stdout except [print_selection, run_on_screen]
+
+  // Only what was printed is remembered.
+  claim before history_file.remember(_, chosen, _) { print_selection(_, chosen) returned _ }
 
   top: Path = if options.folder is some(given) { given.path() } else { "." }
   folder = io.real_path(top) catch e { fail Failure { message: "{e}" } }

@@ -11,6 +11,8 @@ pub data AmbiguousPath { path: Text }
 
 // Returns a path that names the file from the working folder. `folder` is as the user gave it.
 fn from_working_folder(folder: Str?, path: Str) -> Text {
+  claim result.ends_with(path) and not result.starts_with("-")
+
   joined = match folder {
     none => "{path}"
     some(given) if given.ends_with("/") => "{given}{path}"
@@ -21,10 +23,22 @@ fn from_working_folder(folder: Str?, path: Str) -> Text {
   if joined.starts_with("-") { "./{joined}" } else { joined }
 }
 
+fn name_bytes(folder: Str?, path: Str) -> List<u8> {
+  system.raw_name_bytes(from_working_folder(folder, path))
+}
+
 pub fn encode(folder: Str?, paths: [Text], terminator: Terminator) -> List<u8> {
+  claim fails == paths.any(path => name_bytes(folder, path).has(terminator.byte))
+  claim if succeeds {
+    result == paths.flat_map(path => name_bytes(folder, path) + [terminator.byte])
+  }
+
+  // Whatever the names have in them, a reader finds as many paths as were chosen.
+  claim if succeeds { result.count_of(terminator.byte) == paths.size }
+
   var output = List<u8>()
   for path in paths {
-    bytes = system.raw_name_bytes(from_working_folder(folder, path))
+    bytes = name_bytes(folder, path)
     if bytes.has(terminator.byte) { fail AmbiguousPath { path } }
     output.extend(bytes)
     output.push(terminator.byte)
