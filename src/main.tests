@@ -4,6 +4,7 @@ import extra/tui
 import server/scenarios {
   HostProcess, becomes_true, read_file, run_command, start_command, write_file,
 }
+import ./model { Entry, Model }
 
 const history_path = "home/.local/state/pick/history.json"
 const down = "\x1b[B"
@@ -169,5 +170,76 @@ test "a damaged history is reported and left alone, and picking still works" wit
     expect finish(picker, "main\r") == (0, "project/src/main.c\n")
     expect picker.terminal_output().contains("is damaged")
     expect read_file(history_path) == "shopping list"
+  })
+}
+
+test "a choice is remembered whatever bytes its name has" with scenarios {
+  with_project(() => {
+    name = each("z\"\\\n", "z語", system.decode_file_name(['z', 0xff]))
+    write_file("odd/a", "")
+    write_file("odd/{name}", "")
+    for keys in ["z\r", "\r"] {
+      picker = start("odd -0")
+      expect finish(picker, keys).0 == 0
+      expect picker.stdout_bytes() == system.raw_name_bytes("odd/{name}\0")
+    }
+  })
+}
+
+// In order of their names, a folder at a time.
+const names: List<Text> = ["A b", "a/Ab", "a/b", "a b", "ab", "b/a", "b/É語", "bAb", "é/b"]
+
+// How long after the last run one starts.
+table Pause | time: Duration {
+  moment    | 1s
+  hours     | 2h
+  days      | 50h
+  weeks     | 400h
+}
+
+// A key that follows Enter or Ctrl-C is too late to count, unless Enter had nothing to pick.
+table Ending | bytes: Str | accepts: Bool {
+  enter      | "\r\t\x03" | true
+  line_feed  | "\nb\x03"  | true
+  ctrl_c     | "\x03\r"   | false
+  escape     | "\x1b"     | false
+}
+
+type Keys = List<model.Key> where it.size <= 8
+data Visit { pause: Pause, keys: Keys, ending: Ending, print0: Bool }
+type Visits = List<Visit> where it.size <= 3
+
+// `ages` says how long ago each name was chosen.
+fn favored(ages: Map<Text, Duration>) -> List<Entry> {
+  names.sorted_by(name => min(ages.get(name) else 720h, 720h)).map(path => {
+    age = ages.get(path) else 720h
+    Entry { path, boost: 10 * [1h, 24h, 168h, 720h].count(limit => age < limit) }
+  })
+}
+
+test "run after run, any keys print what a plain picker would" (visits: Visits) with scenarios {
+  with_project(() => {
+    for name in names { write_file("files/{name}", "") }
+
+    var ages = Map<Text, Duration>()
+    for visit in visits {
+      _ = tasks.sleep(visit.pause.time)
+      for _, edit age in ages { age += visit.pause.time }
+
+      var expected = Model { files: favored(ages) }
+      for key in visit.keys { expected.press(key) }
+      chosen = if visit.ending.accepts { expected.selection() } else { [] }
+      for path in chosen { ages[path] = 0s }
+
+      (flag, terminator) = if visit.print0 { ("-0", "\0") } else { ("", "\n") }
+      keys = visit.keys.map(key => key.bytes()).join("") + visit.ending.bytes
+      (code, printed) = finish(start("files {flag}"), keys)
+      expect printed == chosen.map(path => "files/{path}{terminator}").join("")
+      expect code == if chosen.is_empty() { 130 } else { 0 }
+    }
+
+    // Marking every row prints the whole list, in the order that those runs have left it in.
+    expect finish(start("files"), "\t".repeat(names.size) + "\r")
+      == (0, favored(ages).map(file => "files/{file.path}\n").join(""))
   })
 }
