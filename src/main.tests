@@ -1,4 +1,5 @@
 // These tests run the real main on a simulated machine, with its output going to a pipe.
+import random
 import tasks
 import extra/tui
 import server/scenarios {
@@ -217,29 +218,52 @@ fn favored(ages: Map<Text, Duration>) -> List<Entry> {
   })
 }
 
+fn expect_runs_like_model(visits: [Visit]) {
+  for name in names { write_file("files/{name}", "") }
+
+  var ages = Map<Text, Duration>()
+  for visit in visits {
+    _ = tasks.sleep(visit.pause.time)
+    for _, edit age in ages { age += visit.pause.time }
+
+    var expected = Model { files: favored(ages) }
+    for key in visit.keys { expected.press(key) }
+    chosen = if visit.ending.accepts { expected.selection() } else { [] }
+    for path in chosen { ages[path] = 0s }
+
+    (flag, terminator) = if visit.print0 { ("-0", "\0") } else { ("", "\n") }
+    keys = visit.keys.map(key => key.bytes()).join("") + visit.ending.bytes
+    (code, printed) = finish(start("files {flag}"), keys)
+    expect printed == chosen.map(path => "files/{path}{terminator}").join("")
+    expect code == if chosen.is_empty() { 130 } else { 0 }
+  }
+
+  // Marking every row prints the whole list, in the order that those runs have left it in.
+  expect finish(start("files"), "\t".repeat(names.size) + "\r")
+    == (0, favored(ages).map(file => "files/{file.path}\n").join(""))
+}
+
 test "run after run, any keys print what a plain picker would" (visits: Visits) with scenarios {
+  with_project(() => expect_runs_like_model(visits))
+}
+
+test "so do busy runs, which mark several files" with scenarios {
+  var rng = random.new(u64(each(0..12)))
+  visits = List.filled_by(5, _ => Visit {
+    pause: Pause.all[rng.below(Pause.all.size)],
+    keys: model.busy_keys(edit rng, 8),
+    ending: if rng.below(4) == 0 { :ctrl_c } else { :enter },
+    print0: rng.below(2) == 0,
+  })
+
+  with_project(() => expect_runs_like_model(visits))
+}
+
+test "a choice stays on top for 30 days" with scenarios {
   with_project(() => {
-    for name in names { write_file("files/{name}", "") }
-
-    var ages = Map<Text, Duration>()
-    for visit in visits {
-      _ = tasks.sleep(visit.pause.time)
-      for _, edit age in ages { age += visit.pause.time }
-
-      var expected = Model { files: favored(ages) }
-      for key in visit.keys { expected.press(key) }
-      chosen = if visit.ending.accepts { expected.selection() } else { [] }
-      for path in chosen { ages[path] = 0s }
-
-      (flag, terminator) = if visit.print0 { ("-0", "\0") } else { ("", "\n") }
-      keys = visit.keys.map(key => key.bytes()).join("") + visit.ending.bytes
-      (code, printed) = finish(start("files {flag}"), keys)
-      expect printed == chosen.map(path => "files/{path}{terminator}").join("")
-      expect code == if chosen.is_empty() { 130 } else { 0 }
-    }
-
-    // Marking every row prints the whole list, in the order that those runs have left it in.
-    expect finish(start("files"), "\t".repeat(names.size) + "\r")
-      == (0, favored(ages).map(file => "files/{file.path}\n").join(""))
+    (wait, first) = each((720h - 1m, "src/util.c"), (720h + 1m, "README.md"))
+    expect finish(start(), "util\r").0 == 0
+    _ = tasks.sleep(wait)
+    expect finish(start(), "\r") == (0, "project/{first}\n")
   })
 }

@@ -1,3 +1,5 @@
+import ./model
+
 fn score(path: Str, query: Str) -> Int {
   best_score(path.char_list(), query.char_list()) else panic("{query} isn't in {path}")
 }
@@ -80,4 +82,16 @@ test "it agrees with trying every way to place the letters" (
   places = best_places(path, query)
   expect places.map(way => add_up(path, way)) == best
   if places is some(way) { expect ways.has(way) }
+}
+
+test "in every path of three letters, each letter earns what the plain picker gives it" {
+  letters = model.Letter.all
+  for first in letters {
+    for second in letters {
+      for third in letters {
+        path = [first.char, second.char, third.char]
+        for at in 0..path.size { expect add_up(path, [at]) == model.points(path, [at]) }
+      }
+    }
+  }
 }

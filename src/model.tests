@@ -1,5 +1,6 @@
 // A slow, plain picker, written from NOTES.md and README.md, for tests that press the real keys.
 // It shares no code with the program, so that one slip can't change both.
+import random
 
 // With so few letters, most queries find several paths, in several ways.
 pub table Letter | char: Char | small: Char {
@@ -35,6 +36,21 @@ pub fn Key.bytes(self) -> Text {
     :letter(letter) => "{letter.char}"
     :control(control) => control.bytes
   }
+}
+
+// Generated lists of keys are mostly short, or soon match nothing. These keep the list in use.
+pub fn busy_keys(edit rng: random.Rng, count: Size) -> List<Key> {
+  common: List<Key> = [
+    :letter(:a),
+    :letter(:b),
+    :control(:tab),
+    :control(:backspace),
+    :control(:down),
+  ]
+  rare =
+    Letter.all.map(letter => Key.letter(letter)) + Control.all.map(control => Key.control(control))
+  keys = common + common + common + common + rare
+  List.filled_by(count, _ => keys[rng.below(keys.size)])
 }
 
 pub fn spelled(letters: [Letter]) -> Text { letters.map(letter => "{letter.char}").join("") }

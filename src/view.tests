@@ -1,3 +1,4 @@
+import random
 import ./model { Entry, Key, Letter, Model }
 import ./ranking { File }
 
@@ -6,6 +7,7 @@ const scrollbar = "┃"
 const shift_tab = "\x1b[Z"
 const shift_up = "\x1b[1;2A"
 const shift_down = "\x1b[1;2B"
+const page_up = "\x1b[5~"
 const page_down = "\x1b[6~"
 const up = "\x1b[A"
 const down = "\x1b[B"
@@ -112,6 +114,18 @@ test "the preview follows the cursor, scrolls, and starts at the top for each fi
 test "Page Down moves through the files, and not the preview" {
   var screen = Screen(List.filled_by(20, n => "file{n}"))
   expect screen.press(page_down).text().contains("says 1.") and screen.app.picker.cursor > 1
+}
+
+test "Page Up goes back as far as Page Down went" {
+  var screen = Screen(List.filled_by(20, n => "file{n}"))
+  expect ui.highlighted_text(screen.press(down + page_down + page_up)).trim() == "file1"
+}
+
+test "Ctrl-W deletes a word, and Backspace a letter along with its accents" {
+  var screen = Screen(["a b", "a ce\u{301}"])
+  before = listed(screen.press("a "))
+  expect listed(screen.press("ce\u{301}")) == ["[a ce\u{301}]"]
+  expect listed(screen.press(each("\x17", backspace + backspace))) == before
 }
 
 test "any size of screen can be drawn" {
@@ -246,11 +260,7 @@ fn Screen.press_and_compare(edit self, edit expected: Model, key: Key) -> tui.Fr
   frame
 }
 
-test "after any keys, the screen shows what a plain picker would" (
-  files: Files,
-  height: Height,
-  steps: Steps,
-) {
+fn expect_screens_like_model(files: Files, height: Height, steps: [Step]) {
   var expected = Model { files: [] }
   for (name, bonus) in files {
     // The last letter shows where a path ends on the screen.
@@ -283,4 +293,24 @@ test "after any keys, the screen shows what a plain picker would" (
   _ = screen.press("\r")
   expect screen.app.picker.selection() == expected.selection()
   expect screen.app.is_accepted == not expected.selection().is_empty()
+}
+
+test "after any keys, the screen shows what a plain picker would" (
+  files: Files,
+  height: Height,
+  steps: Steps,
+) {
+  expect_screens_like_model(files, height, steps)
+}
+
+test "so it does in a long, busy session, with more rows than fit" {
+  var rng = random.new(u64(each(0..20)))
+  files = List.filled_by(
+    12,
+    _ => (
+      Name(List.filled_by(3 + rng.below(6), _ => Letter.all[rng.below(Letter.all.size)])),
+      Bonus(rng.below(5)),
+    ),
+  )
+  expect_screens_like_model(files, 8, model.busy_keys(edit rng, 60).map(key => Step.press(key)))
 }
