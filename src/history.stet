@@ -101,8 +101,7 @@ pub fn History.favor(self, folder: Str, take paths: List<Text>, now: Moment) -> 
       @age_of(folder, file.path, now) == remembered_for and file.boost == 0
     }
 
-    invariant every entry in recent { (old paths)[..at].has(entry.1.path) }
-    invariant every file in others { (old paths)[..at].has(file.path) }
+    // Both lists are in the order that was gathered.
     invariant every j in 0..recent.size {
       every i in 0..j {
         appears_before(old paths, recent[i].1.path, recent[j].1.path)
@@ -121,12 +120,7 @@ pub fn History.favor(self, folder: Str, take paths: List<Text>, now: Moment) -> 
     }
   }
 
-  spec unsorted = recent
   recent.sort_by(((age, _)) => age)
-  proof permutation_map(recent, unsorted, entry => entry.1.path)
-  prove every j in 0..recent.size {
-    every i in 0..j { recent[i].0 <= recent[j].0 }
-  }
 
   prove every j in 0..recent.size {
     every i in 0..j {
@@ -143,9 +137,5 @@ pub fn History.favor(self, folder: Str, take paths: List<Text>, now: Moment) -> 
   spec rest = others.map(file => file.path)
   prove (recent.map(((_, file)) => file) + others).map(file => file.path)
     == recent.map(entry => entry.1.path) + rest
-  prove is_permutation(
-    recent.map(entry => entry.1.path) + rest,
-    unsorted.map(entry => entry.1.path) + rest,
-  )
   recent.map(((_, file)) => file) + others
 }

@@ -115,6 +115,7 @@ pub fn best_places(path: [Char], query: [Char]) -> List<Size>? {
   var column = first_column(query)
   var columns: List<List<Cell>> = [column]
   for at in 0..path.size {
+    // There's a column for each number of letters read, and `column` is the latest.
     invariant is_column(column, path, query, at) and columns.size == at + 1
 
     advance(edit column, path, name_start, at, query)

@@ -72,20 +72,9 @@ pub fn rank(files: [File], query: Str) -> List<Hit> {
   }
 
   prove letters.is_empty() == (query == "")
-  prove every hit in hits {
-    hit.file < files.size
-      and hit.length == if query == "" { 0 } else { files[hit.file].path.char_list().size }
-  }
 
   // Sorts are stable, so the later one decides, and the earlier one breaks its ties.
   hits.sort_by_int(hit => hit.length)
-  prove every i in 0..hits.size {
-    every j in 0..i {
-      hits[j].length < hits[i].length
-        or (hits[j].length == hits[i].length and hits[j].file < hits[i].file)
-    }
-  }
-
   hits.sort_by_int(hit => -hit.points)
   prove every hit in hits {
     hit.file < files.size

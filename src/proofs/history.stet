@@ -1,7 +1,7 @@
 // Why choosing a file never pushes it down the list.
 part of history
 
-// The paths that a run lists for a query, from the top down.
+// The paths that a run lists for a query, from the top down. Only proofs and tests call this.
 fn History.listed(self, folder: Str, paths: List<Text>, now: Moment, query: Str) -> List<Text> {
   claim every path in result { paths.has(path) and score_of(path, query) is not none }
   claim every path in paths {
@@ -16,10 +16,6 @@ fn History.listed(self, folder: Str, paths: List<Text>, now: Moment, query: Str)
 
   files = @favor(folder, paths, now)
   hits = ranking.rank(files, query)
-  proof permutation_has_same_items(files.map(file => file.path), paths)
-  prove every path in paths {
-    any file in files { file.path == path }
-  }
 
   prove every position, file in files {
     if score_of(file.path, query) is not none {
@@ -108,10 +104,13 @@ pub proof fn choosing_never_lowers_a_file(
   if earlier.listed(folder, paths, now, query) returns without
       and later.listed(folder, paths, now, query) returns rows
       and appears_before(without, path, other) {
-    prove paths.has(path) and paths.has(other)
     prove rows.has(path) and rows.has(other)
     prove earlier.belongs_above(folder, paths, now, query, path, other)
+
+    // The chosen file is no older than it was.
     ages_after_choosing(earlier, later, chosen_in, chosen, chosen_at, folder, now, path)
+
+    // The other is no younger.
     ages_after_choosing(earlier, later, chosen_in, chosen, chosen_at, folder, now, other)
     prove not later.belongs_above(folder, paths, now, query, other, path)
   }
