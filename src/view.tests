@@ -128,6 +128,13 @@ test "Ctrl-W deletes a word, and Backspace a letter along with its accents" {
   expect listed(screen.press(each("\x17", backspace + backspace))) == before
 }
 
+test "deleting a vowel sign brings back the list from before it was typed" {
+  var screen = Screen(["notes", "काम", "कुल"])
+  before = listed(screen.press("क"))
+  expect before.size == 2 and listed(screen.press("\u{93e}")).size == 1
+  expect listed(screen.press(backspace)) == before
+}
+
 test "any size of screen can be drawn" {
   var screen = Screen(["a/long/path/to/a/file"], size: (each(0, 1, 5, 12), each(0, 1, 3, 5)))
   _ = screen.press("f\t\r")
