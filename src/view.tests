@@ -11,6 +11,7 @@ const page_up = "\x1b[5~"
 const page_down = "\x1b[6~"
 const up = "\x1b[A"
 const down = "\x1b[B"
+const left = "\x1b[D"
 
 fn fake_preview(path: Str) -> Preview {
   Preview {
@@ -133,6 +134,33 @@ test "deleting a vowel sign brings back the list from before it was typed" {
   before = listed(screen.press("क"))
   expect before.size == 2 and listed(screen.press("\u{93e}")).size == 1
   expect listed(screen.press(backspace)) == before
+}
+
+// Beside a plain letter, these share a cell in each way that Unicode has: an accent, a vowel sign,
+// a conjunct, a Korean syllable, a flag and joined emoji.
+const joining_letters = "e\u{301}क\u{93e}\u{94d}\u{1112}\u{1161}\u{1f1e9}👩\u{200d}".char_list()
+
+type JoiningLetter = Int where 0 <= it < joining_letters.size
+type Typing = List<JoiningLetter> where it.size <= 5
+type StepsBack = Int where 0 <= it <= 5
+
+test "whatever is typed, wherever in the query, each Backspace takes back one key" (
+  start: Typing,
+  steps_back: StepsBack,
+  added: Typing,
+) {
+  var screen = Screen(["one"]), queries = List<Text>()
+  _ = screen.press(start.map(at => "{joining_letters[at]}").join("") + left.repeat(steps_back))
+  for at in added {
+    queries.push(screen.app.picker.query)
+    _ = screen.press("{joining_letters[at]}")
+  }
+
+  delete = each(backspace, "\x08", down + "\t" + backspace)
+  for query in reverse queries {
+    _ = screen.press(delete)
+    expect screen.app.picker.query == query
+  }
 }
 
 test "any size of screen can be drawn" {
