@@ -24,7 +24,7 @@ SPEC.md is a short brief. These are the readings that the program follows until 
 - A link is listed, but never followed, and its preview names its target. Folders, pipes and devices aren't listed.
 - A folder or an ignore file that can't be read is reported on standard error, and the rest is listed.
 - A space in the query is a letter like any other, and accents count: "e" doesn't find "é", unless the name spells it as an "e" and a separate accent.
-- Backspace deletes a letter together with its accents, even if they were typed separately.
+- Backspace takes back the last key typed, even an accent or a vowel sign. After a paste, another edit or a move within the query, it deletes a letter together with its accents.
 - With nothing typed, recent choices come first, from the latest back, and then the rest by name. Otherwise a tie goes to the path with fewer letters, and then follows that same order.
 - A choice is worth 40 points for an hour, 30 for a day, 20 for a week and 10 for 30 days. A letter that starts a word is worth 40.
 - A file has one date, by the clock of the run that last chose it. A date in the future counts as if it were as far in the past. Saving a choice forgets those that are 30 days old by that run's clock, even if it's running ahead.

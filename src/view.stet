@@ -4,6 +4,7 @@ import extra/tui { Run, Style }
 import ./path_row
 import ./picker { Picker }
 import ./preview { Preview }
+import ./query_input { QueryInput }
 
 // The list never has the focus, so its cursor is drawn as an inactive selection.
 pub const theme = ui.Theme { inactive_selection: Style { reverse: true } }
@@ -18,6 +19,7 @@ const scroll_rows = 5
 
 pub data App {
   picker: Picker,
+  input: QueryInput = QueryInput.new(),
   // The view runs several times for each key, so a file is only read when the cursor comes to it.
   previewed_path: Text? = none,
   preview: Preview = Preview {},
@@ -27,7 +29,7 @@ pub data App {
 
 pub fn show(edit app: App, load_preview: fn(Str) -> Preview) {
   ui.intercept_keys(event => handle_key(edit app, event))
-  query_line(edit app.picker)
+  query_line(app.input, app.picker)
   ui.row(height: :fill, () => {
     ui.panel("Files", width: :fill, height: :fill, () => file_list(edit app.picker))
     ui.panel("Preview", width: :fill, height: :fill, () => preview_pane(edit app, load_preview))
@@ -36,12 +38,14 @@ pub fn show(edit app: App, load_preview: fn(Str) -> Preview) {
   status_line(app.picker)
 }
 
-fn query_line(edit picker: Picker) {
+fn query_line(input: QueryInput, picker: Picker) {
   ui.row(gap: 1, padding: (1, 0), () => {
     ui.label(">", style: theme.focus)
-    var typed = copy picker.query
-    _ = ui.text_input("query", edit typed, placeholder: "a few letters of a path")
-    picker.set_query(typed)
+    ui.canvas(height: :fixed(1), (edit frame) => {
+      if picker.query == "" { frame.put(0, 0, "a few letters of a path", theme.muted) }
+      input.draw(edit frame)
+    })
+
     ui.label(
       "{picker.hits.size.with_commas()}/{picker.files.size.with_commas()}",
       style: theme.muted,
@@ -133,7 +137,10 @@ fn handle_key(edit app: App, event: tui.Event) -> Bool {
       app.picker.toggle_mark()
       app.picker.move_up()
     }
-    else => return false
+    else => {
+      if not app.input.handle(event) { return false }
+      app.picker.set_query(app.input.text())
+    }
   }
 
   true

@@ -122,10 +122,10 @@ test "Page Up goes back as far as Page Down went" {
   expect ui.highlighted_text(screen.press(down + page_down + page_up)).trim() == "file1"
 }
 
-test "Ctrl-W deletes a word, and Backspace a letter along with its accents" {
+test "Ctrl-W deletes a word, and Backspace a pasted letter along with its accents" {
   var screen = Screen(["a b", "a ce\u{301}"])
   before = listed(screen.press("a "))
-  expect listed(screen.press("ce\u{301}")) == ["[a ce\u{301}]"]
+  expect listed(screen.press("\x1b[200~ce\u{301}\x1b[201~")) == ["[a ce\u{301}]"]
   expect listed(screen.press(each("\x17", backspace + backspace))) == before
 }
 
@@ -134,6 +134,12 @@ test "deleting a vowel sign brings back the list from before it was typed" {
   before = listed(screen.press("क"))
   expect before.size == 2 and listed(screen.press("\u{93e}")).size == 1
   expect listed(screen.press(backspace)) == before
+}
+
+test "letters that are typed before a vowel sign are deleted, and the sign stays" {
+  var screen = Screen(["one"])
+  _ = screen.press("\u{93e}{left}ek{backspace}")
+  expect screen.app.picker.query == "e\u{93e}"
 }
 
 // Beside a plain letter, these share a cell in each way that Unicode has: an accent, a vowel sign,

@@ -1,0 +1,45 @@
+import extra/term_ui as ui
+
+// Each returns the text, what's drawn and where the cursor is, after these keys.
+fn ours(keys: Str) -> (Text, Text, (Int, Int)?) {
+  var session = ui.Session.new((20, 1), ui.Theme {}), input = QueryInput.new()
+  session.send_keys(keys)
+  frame = session.render((edit provider) => with ui.View = edit provider {
+    ui.intercept_keys(event => input.handle(event))
+    ui.canvas((edit canvas) => input.draw(edit canvas))
+  })
+
+  (input.text(), frame.text(), frame.cursor)
+}
+
+fn standard(keys: Str) -> (Text, Text, (Int, Int)?) {
+  var session = ui.Session.new((20, 1), ui.Theme {}), text = ""
+  session.send_keys(keys)
+  frame = session.render((edit provider) => with ui.View = edit provider {
+    _ = ui.text_input("query", edit text)
+  })
+
+  (text, frame.text(), frame.cursor)
+}
+
+test "with plain letters, every key and a paste do what they do in term_ui's own input" {
+  var keys: List<Text> = ["\x7f", "\x1b\x7f", "\x1b\r", "\x1b[200~a\tb\r\nc\r\rd\x01\n\n\x1b[201~"]
+  for name in ["A", "B", "C", "D", "F", "H", "3~", "5~", "1;2A", "1;5C", "1;5D"] {
+    keys.push("\x1b[{name}")
+  }
+
+  for code in u8(0)..32 {
+    if code != 0x1b { keys.extend(["{Char(code)}", "\x1b{Char(code + 96)}"]) }
+  }
+
+  for key in keys {
+    typed = "one two 語x\x1b[D\x1b[Dy{key}\x7fz"
+    expect (key, ours(typed)) == (key, standard(typed))
+  }
+}
+
+test "a long query is scrolled to the cursor" {
+  query = "0123456789".repeat(3)
+  expect ours(query) == (query, query[11..], (19, 0))
+  expect ours(query + "\x01") == (query, query[..20], (0, 0))
+}
