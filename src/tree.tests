@@ -92,3 +92,28 @@ test "rules that can't be read are reported, and hide nothing" {
   listing = gather("top")
   expect listing.paths == [".gitignore", "a"] and listing.problems.size == 1
 }
+
+test "a worktree and a submodule have their repository's exclude file" {
+  create([
+    ("top/.git/info/exclude", "*.log"),
+    ("top/.git/modules/lib/info/exclude", "*.o"),
+    ("top/.git/worktrees/fix/commondir", "../..\n"),
+    ("top/lib/.git", "gitdir: ../.git/modules/lib\n"),
+    ("top/lib/a.log", ""),
+    ("top/lib/a.o", ""),
+    ("fix/.git", "gitdir: ../top/.git/worktrees/fix\n"),
+    ("fix/src/a.log", ""),
+    ("fix/src/a.o", ""),
+  ])
+  expect gather("fix") == Listing { paths: ["src/a.o"] }
+  expect gather("fix/src") == Listing { paths: ["a.o"] }
+  expect gather("top") == Listing { paths: ["lib/a.log"] }
+}
+
+test "an ignore file that can't be read doesn't take the other one with it" {
+  create([("top/.git/info/exclude", "a"), ("top/.gitignore", "b"), ("top/a", ""), ("top/b", "")])
+  (unreadable, listed) = each(("top/.gitignore", "b"), ("top/.git/info/exclude", "a"))
+  Fs.denied = [unreadable]
+  listing = gather("top")
+  expect listing.paths == [".gitignore", listed] and listing.problems.size == 1
+}
