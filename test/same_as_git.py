@@ -5,6 +5,7 @@ import random
 import shutil
 import subprocess
 import sys
+from itertools import product
 
 from driver import start, write
 
@@ -47,12 +48,43 @@ def compare(folder):
     assert (code, sorted(printed.split(b"\0")[:-1])) == (0, expected), (folder, printed, expected)
 
 
-for seed in range(25):
+def plain(top):
+    git(top, "init")
+
+
+def worktree(top):
+    git(".", "init", top + b".main")
+    git(top + b".main", "-c", "user.name=a", "-c", "user.email=a", "commit", "--allow-empty", "-m", "a")
+    git(top + b".main", "worktree", "add", b"../" + top)
+
+
+def like_a_submodule(top):
+    git(top, "init")
+    os.rename(top + b"/.git", top + b".caf\xe9 ")
+    write(top + b"/.git", b"gitdir: ../" + top + b".caf\xe9 \r\n")
+
+
+def replace_with_link(top, path):
+    moved = os.path.abspath(top + b".moved")
+    os.rename(path, moved)
+    os.symlink(moved, path)
+
+
+# Git follows each of these links but the last, which it warns about.
+LINKS = [None, "git", "info", "exclude", "gitignore"]
+
+for seed, (make_repository, link) in enumerate(3 * list(product([plain, worktree, like_a_submodule], LINKS))):
     rng = random.Random(seed)
     top = b"repository%d" % seed
+    os.mkdir(top)
+    make_repository(top)
     fill(rng, top, 0)
-    git(top, "init")
-    write(top + b"/.git/info/exclude", rng.choice(RULES))
+    exclude = os.path.join(top, git(top, "rev-parse", "--git-path", "info/exclude")[:-1])
+    write(exclude, rng.choice(RULES) + b"\nexcluded")
+    write(top + b"/excluded")
+    if link:
+        paths = {"git": top + b"/.git", "info": os.path.dirname(exclude), "exclude": exclude, "gitignore": top + b"/.gitignore"}
+        replace_with_link(top, paths[link])
     compare(top)
     for name in FOLDERS:
         if os.path.isdir(top + b"/" + name):
