@@ -18,7 +18,7 @@ SPEC.md is a short brief. These are the readings that the program follows until 
 
 ## Other rules
 - The files are gathered once, before the screen appears. Keys that are typed meanwhile count.
-- The ignore rules are each folder's `.gitignore` and a repository's `.git/info/exclude`, including those above the folder in its repository. Git's global ignore file and its index aren't read, so a tracked file that a rule matches is skipped too.
+- The ignore rules are each folder's `.gitignore` and a repository's `.git/info/exclude`, including those above the folder in its repository. The exclude file is found as git finds it, in a worktree or a submodule and through links, and is read if it's within 100 MiB. A `.gitignore` that's a link isn't read, as in git. Git's global ignore file and its index aren't read, so a tracked file that a rule matches is skipped too.
 - A `.gitignore` counts even outside a repository. Rules from outside a repository don't reach into it.
 - If the folder that's asked for is itself ignored, the rules above it don't apply.
 - A link is listed, but never followed, and its preview names its target. Folders, pipes and devices aren't listed.

@@ -4,6 +4,7 @@ import file_trees
 import glob
 import io
 import system
+import ./git_folder
 import ./ignores { Ignores, Layer }
 
 pub data Listing {
@@ -16,9 +17,10 @@ pub data Listing {
 // Lists files and links. A link is never followed, so the walk can't leave the folder or loop.
 pub fn gather(top: Path) -> Listing {
   folder = io.Folder.open_to_read(top)
+  location = io.real_path(top)
   var listing = Listing {}
   var (ignores, top_prefix) = rules_from_above(top, edit listing.problems)
-  ignores.enter(read_layer(folder, top_prefix, edit listing.problems))
+  ignores.enter(read_layer(folder, location, top_prefix, edit listing.problems))
 
   file_trees.walk_in(folder, entry => {
     path = system.decode_file_name(entry.relative_path)
@@ -31,7 +33,8 @@ pub fn gather(top: Path) -> Listing {
           return :skip
         }
 
-        ignores.enter(read_layer(subfolder, "{top_prefix}{path}/", edit listing.problems))
+        prefix = "{top_prefix}{path}/"
+        ignores.enter(read_layer(subfolder, "{location}/{path}", prefix, edit listing.problems))
       }
       :found(:file) | :found(:link) => {
         if not ignores.skips(top_prefix + path, is_folder: false) { listing.paths.push(path) }
@@ -59,9 +62,10 @@ fn rules_from_above(top: Path, edit problems: List<Text>) -> (Ignores, Text) {
     found = file_details.find_upward(top, [".git"]) else return (ignores, prefix)
     if found.subfolder.is_empty() { return (ignores, prefix) }
 
+    root = io.real_path(found.folder)
     var folder = io.Folder.open_to_read(found.folder)
     for name in found.subfolder.split('/') {
-      ignores.enter(read_layer(folder, prefix, edit problems))
+      ignores.enter(read_layer(folder, "{root}/{prefix}", prefix, edit problems))
 
       // Someone who asks for an ignored folder wants to see what's in it.
       if ignores.skips(prefix + name, is_folder: true) { ignores = Ignores.new() }
@@ -75,24 +79,25 @@ fn rules_from_above(top: Path, edit problems: List<Text>) -> (Ignores, Text) {
   (ignores, prefix)
 }
 
-fn read_layer(folder: io.Folder, prefix: Str, edit problems: List<Text>) -> Layer {
-  var text = "", is_repository = false
-  {
-    git = folder.stat(".git")
-    is_repository = git is not none
-    text = read_rules(folder, ".gitignore")
+// `location` is the folder's absolute path.
+fn read_layer(folder: io.Folder, location: Str, prefix: Str, edit problems: List<Text>) -> Layer {
+  var is_repository = false
+  excluded = read_rules(edit problems, () => {
+    is_repository = folder.exists(".git")
+    if is_repository { git_folder.read_exclude_file(location) } else { [] }
+  })
 
-    // These go first, since the last rule that matches wins, and .gitignore outranks them.
-    if git?.kind == :folder { text = read_rules(folder, ".git/info/exclude") + "\n" + text }
-  } catch e {
-    problems.push("can't read the ignore rules: {e}")
-  }
-
-  Layer { prefix, rules: glob.parse_gitignore(text), is_repository }
+  // These go last, since the last rule that matches wins, and they outrank the others.
+  ignored = read_rules(edit problems, () => folder.read(".gitignore"))
+  Layer { prefix, rules: glob.parse_gitignore("{excluded}\n{ignored}"), is_repository }
 }
 
 // The text is decoded as names are, so that a rule can match a name that isn't UTF-8.
-fn read_rules(folder: io.Folder, path: Str) -> Text {
-  bytes = folder.read(path) catch io.Error { reason: :missing, .. } { return "" }
+fn read_rules(edit problems: List<Text>, read_file: fn() -> List<u8> fails io.Error) -> Text {
+  bytes = read_file() catch e {
+    if e.reason is not :missing { problems.push("can't read the ignore rules: {e}") }
+    return ""
+  }
+
   system.decode_file_name(bytes).trim_prefix("\u{feff}")
 }

@@ -117,3 +117,10 @@ test "an ignore file that can't be read doesn't take the other one with it" {
   listing = gather("top")
   expect listing.paths == [".gitignore", listed] and listing.problems.size == 1
 }
+
+test "a .git file that leads nowhere, or to a pipe, has no exclude file" {
+  create([("top/.git", each("", "gitdir: gone", "gitdir: ../odd")), ("top/a", "")])
+  io.make_folders("odd/info")
+  file_details.make_pipe("odd/info/exclude", 0o600)
+  expect gather("top") == Listing { paths: ["a"] }
+}
