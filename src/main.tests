@@ -118,6 +118,15 @@ test "a name can't send commands to the terminal" with scenarios {
   })
 }
 
+test "nor can the name of the folder that was asked for" with scenarios {
+  with_project(() => {
+    write_file("odd\x1b]0;title\x07/a", "")
+    picker = start_command("odd\x1b]0;title\x07", has_terminal: true)
+    expect_to_show(picker, "cancel")
+    expect finish(picker, "\r").0 == 0 and not picker.terminal_output().contains("\x1b]0;")
+  })
+}
+
 test "a missing folder or terminal is an error" with scenarios {
   with_project(() => {
     missing = run_command("nowhere")
