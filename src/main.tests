@@ -127,6 +127,29 @@ test "nor can the name of the folder that was asked for" with scenarios {
   })
 }
 
+type Source = given_folder | subfolder | file_name | contents | warning | history | paste
+
+test "no outside text reaches the terminal with its control characters" with scenarios {
+  source = each(Source.all)
+  controls = ["\x1b", "\x07", "\x08", "\x7f", "\u{9b}", "\u{9d}", "\u{202e}"]
+  commands = controls.map(control => "{control}Q")
+  texts = Map.of(Source.all, one => (one, if one == source { commands.join("") } else { "x" }))
+
+  with_project(() => {
+    top = "odd{texts[:given_folder]}"
+    write_file("{top}/a{texts[:subfolder]}/b{texts[:file_name]}", texts[:contents])
+    write_file("{top}/c{texts[:warning]}/.gitignore/is_a_folder", "")
+    write_file(history_path, "\{\"chosen_at\":\{\"{texts[:history]}\":0}}")
+
+    picker = start_command(top, has_terminal: true)
+    expect_to_show(picker, "cancel")
+    picker.type_text("\t\x1b[200~{texts[:paste]}\x1b[201~")
+    expect_to_show(picker, "1 marked")
+    expect finish(picker, "\r").0 == 0
+    expect commands.filter(command => picker.terminal_output().contains(command)) == []
+  })
+}
+
 test "a missing folder or terminal is an error" with scenarios {
   with_project(() => {
     missing = run_command("nowhere")
