@@ -32,6 +32,6 @@ SPEC.md is a short brief. These are the readings that the program follows until 
 - The preview has the first 64 KiB of a file. If those have a NUL byte, it only says that the file is binary.
 - Enter does nothing if the list is empty and nothing is marked.
 - Marked files are printed in the order they were marked. Each path starts with the folder as it was given, and one that would start with a dash gets `./` before it.
-- Without `-0`, picking a name that has a line break is an error, and prints nothing.
+- Without `-0`, picking a name that has a line break is an error, and prints nothing, unless the output is a terminal.
 - Names are printed byte for byte, except to a terminal, where control characters and invalid bytes are replaced.
 - If the history can't be read or saved, there's a warning and picking still works. A damaged history is never overwritten.

@@ -47,6 +47,11 @@ fn run_on_screen(edit app: App, top: Path) {
   if received is some(signal) { Signals.exit_with_signal(signal) }
 }
 
+// On a terminal, a control character in a name would be run as a command.
+fn as_printed(name: Str, is_for_reading: Bool) -> Text {
+  if is_for_reading { printf.replace_control_chars(name) } else { name }
+}
+
 fn print_selection(options: Options, selection: [Text]) {
   claim if succeeds and Terminal.is_terminal(:output) returned false {
     io.printed() == output.encode(
@@ -56,12 +61,11 @@ fn print_selection(options: Options, selection: [Text]) {
     )
   }
 
-  // On a terminal, a control character in a name would be run as a command.
   is_for_reading = Terminal.is_terminal(:output)
-  paths =
-    selection.map(path => if is_for_reading { printf.replace_control_chars(path) } else { path })
+  folder = options.folder.map(given => as_printed(given.text(), is_for_reading))
+  paths = selection.map(path => as_printed(path, is_for_reading))
   terminator: output.Terminator = if options.print0 { :nul } else { :newline }
-  bytes = output.encode(options.folder?.text(), paths, terminator) catch e {
+  bytes = output.encode(folder, paths, terminator) catch e {
     fail Failure { message: "{e.path} has a line break in it, so it can only be printed with -0" }
   }
 
