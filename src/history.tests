@@ -130,6 +130,13 @@ test "a run whose clock is far behind doesn't wipe out the other choices" {
   expect history.boosts("/top", ["a"]) == [("a", 40)]
 }
 
+test "nor does a run whose clock is far ahead" {
+  var history = History {}
+  history.remember("/top", ["a"], today - 1m)
+  history.remember("/top", ["b"], today + day * 31)
+  expect history.boosts("/top", ["a"]) == [("a", 40)]
+}
+
 test "choosing a file after the clock was set back doesn't move it down" {
   var history = History {}
   history.remember("/top", ["a"], today + 1m)
