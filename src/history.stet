@@ -24,7 +24,7 @@ fn boost_for(age: Duration) -> Boost {
 
 fn absolute(folder: Str, path: Str) -> Text { "{folder.trim_suffix("/")}/{path}" }
 
-// The chosen files have this date. Any other keeps its own, until that's 30 days past.
+// The chosen files have this date. Any other keeps its own, whatever the clock says.
 spec fn History.is_after_choosing(
   self,
   earlier: History,
@@ -36,10 +36,8 @@ spec fn History.is_after_choosing(
     @chosen_at.get(key)
       == if paths.any(path => absolute(folder, path) == key) {
         some(now)
-      } else if earlier.chosen_at.get(key) is some(time) and now - time < 720h {
-        some(time)
       } else {
-        none
+        earlier.chosen_at.get(key)
       }
   }
 }
