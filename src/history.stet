@@ -6,7 +6,7 @@ import ./ranking { Boost, File }
 part proofs/history
 
 const day = 24h
-const remembered_for = day * 30
+const favored_for = day * 30
 
 // The keys are absolute paths, so a choice counts from whichever folder the picker is started in.
 pub data History { chosen_at: Map<Text, Moment> = Map() }
@@ -19,7 +19,7 @@ fn boost_for(age: Duration) -> Boost {
   if age < 1h { return 40 }
   if age < day { return 30 }
   if age < day * 7 { return 20 }
-  if age < remembered_for { 10 } else { 0 }
+  if age < favored_for { 10 } else { 0 }
 }
 
 fn absolute(folder: Str, path: Str) -> Text { "{folder.trim_suffix("/")}/{path}" }
@@ -46,16 +46,15 @@ spec fn History.is_after_choosing(
 pub fn History.remember(edit self, folder: Str, paths: [Text], now: Moment) {
   claim @is_after_choosing(old self, folder, paths, now)
 
-  // A date in the future is kept as it is, since it may be this run's clock that's wrong.
-  @chosen_at.retain((_, time) => now - time < remembered_for)
+  // No date is dropped for being too old or too new, since it may be this run's clock that's wrong.
   for path in paths { @chosen_at[absolute(folder, path)] = now }
 }
 
-// Returns how long ago a file was chosen, or `remembered_for` if that wasn't recently. A date in
+// Returns how long ago a file was chosen, or `favored_for` if that wasn't recently. A date in
 // the future counts by how far off it is, so that it can't outrank every real choice until then.
 fn History.age_of(self, folder: Str, path: Str, now: Moment) -> Duration {
-  time = @chosen_at.get(absolute(folder, path)) else return remembered_for
-  min((now - time).abs(), remembered_for)
+  time = @chosen_at.get(absolute(folder, path)) else return favored_for
+  min((now - time).abs(), favored_for)
 }
 
 // The later choice goes first, and otherwise the path that was gathered first.
@@ -91,12 +90,12 @@ pub fn History.favor(self, folder: Str, take paths: List<Text>, now: Moment) -> 
     )
     invariant every entry in recent {
       entry.0 == @age_of(folder, entry.1.path, now)
-        and entry.0 < remembered_for
+        and entry.0 < favored_for
         and entry.1.boost == boost_for(entry.0)
     }
 
     invariant every file in others {
-      @age_of(folder, file.path, now) == remembered_for and file.boost == 0
+      @age_of(folder, file.path, now) == favored_for and file.boost == 0
     }
 
     // Both lists are in the order that was gathered.
@@ -111,7 +110,7 @@ pub fn History.favor(self, folder: Str, take paths: List<Text>, now: Moment) -> 
     }
 
     age = @age_of(folder, path, now)
-    if age < remembered_for {
+    if age < favored_for {
       recent.push((age, File { path, boost: boost_for(age) }))
     } else {
       others.push(File { path })
@@ -129,7 +128,7 @@ pub fn History.favor(self, folder: Str, take paths: List<Text>, now: Moment) -> 
   }
 
   prove every entry in recent {
-    entry.0 == @age_of(folder, entry.1.path, now) and entry.0 < remembered_for
+    entry.0 == @age_of(folder, entry.1.path, now) and entry.0 < favored_for
   }
 
   spec rest = others.map(file => file.path)

@@ -6,7 +6,7 @@ fn History.boosts(self, folder: Str, paths: List<Text>) -> List<(Text, Int)> {
   @favor(folder, paths, today).map(file => (file.path, Int(file.boost)))
 }
 
-test "a choice fades, and is forgotten after 30 days" {
+test "a choice fades, and counts for nothing after 30 days" {
   (age, boost) = each(
     (0s, 40),
     (59m, 40),
@@ -23,7 +23,7 @@ test "a choice fades, and is forgotten after 30 days" {
   expect history.boosts("/top", ["a"]) == [("a", boost)]
 
   history.remember("/top", ["b"], today)
-  expect history.chosen_at.has("/top/a") == (boost > 0)
+  expect history.chosen_at.get("/top/a") == today - age
 }
 
 test "the latest choice is first, and files that weren't chosen keep their order" {
