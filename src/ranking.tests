@@ -29,3 +29,12 @@ test "a boost settles a close call, and doesn't bury a much better match" {
   ]
   expect rank(files, "main").map(hit => hit.file) == [2, 0, 1]
 }
+
+test "a word after a dash, an apostrophe or an acronym beats the middle of another word" {
+  (query, inside, at_start) = each(
+    ("final", "semifinal.txt", "Report—final.txt"),
+    ("été", "société.md", "plan d’été.md"),
+    ("parser", "sparser.java", "XMLParser.java"),
+  )
+  expect ranked([inside, at_start], query) == [at_start, inside]
+}
