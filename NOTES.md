@@ -27,6 +27,7 @@ SPEC.md is a short brief. These are the readings that the program follows until 
 - Backspace takes back the last key typed, even an accent or a vowel sign. After a paste, another edit or a move within the query, it deletes a letter together with its accents.
 - With nothing typed, recent choices come first, from the latest back, and then the rest by name. Otherwise a tie goes to the path with fewer letters, and then follows that same order.
 - A choice is worth 40 points for an hour, 30 for a day, 20 for a week and 10 for 30 days. A letter that starts a word is worth 40.
+- A word starts after a space, a punctuation mark or a symbol, where digits start or end, and at a capital that follows or comes before a small letter, as in `fileName` and `XMLParser`.
 - A file has one date, by the clock of the run that last chose it. A date in the future counts as if it were as far in the past. A date stays in the history until history.json is deleted, though it counts for nothing after 30 days.
 - A path that's too wide loses letters that aren't lit, from the left. If its lit letters still don't fit, it goes on to as many more lines as they need, each starting with `↳`. A row that's taller than the list shows only its first lines.
 - The preview has the first 64 KiB of a file. If those have a NUL byte, it only says that the file is binary.

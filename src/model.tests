@@ -85,7 +85,7 @@ pub fn points(path: [Char], places: [Int]) -> Int {
   var total = first - path.size
   for at in places {
     before = if at == 0 { '/' } else { path[at - 1] }
-    is_before_small = path.get(at + 1) is some('a' | 'b' | 'é')
+    is_before_small = path.get(at + 1) is some('a'..='z' | 'é')
     is_hump = path[at] is 'A' | 'É' and (before is not 'A' | 'É' or is_before_small)
     if before == '/' {
       total += 48

@@ -21,7 +21,8 @@ fn to_small(letter: Char) -> Char {
   if Int(letter) < 128 { letter.lower_ascii() } else { unicode.lower_char(letter) }
 }
 
-type Kind = small | capital | digit | separator
+// A mark, such as an accent or a joiner, is a part of the letter before it.
+type Kind = small | capital | digit | separator | mark
 
 fn kind_of(letter: Char) -> Kind {
   match letter {
@@ -29,19 +30,35 @@ fn kind_of(letter: Char) -> Kind {
     'A'..='Z' => :capital
     '0'..='9' => :digit
     _ if Int(letter) < 128 => :separator
-    _ if unicode.is_upper(letter) => :capital
-    else => :small
+    else => match unicode.category(letter) {
+      :uppercase_letter | :titlecase_letter => :capital
+      :lowercase_letter | :modifier_letter | :other_letter => :small
+      // A byte that isn't UTF-8 is decoded as one of these, and is most likely a letter.
+      :private_use => :small
+      :decimal_number | :letter_number | :other_number => :digit
+      :nonspacing_mark | :spacing_mark | :enclosing_mark | :format => :mark
+      else => :separator
+    }
   }
 }
 
-table starts_word(before: Kind, letter: Kind) -> Bool {
-  _          | :separator => false
-  :separator | _          => true
-  :small     | :capital   => true
-  :digit     | :digit     => false
-  :digit     | _          => true
-  _          | :digit     => true
-  _          | _          => false
+table starts_word(before: Kind, letter: Kind, is_before_small: Bool) -> Bool {
+  _          | :separator or :mark | _    => false
+  :separator | _                   | _    => true
+  :small     | :capital            | _    => true
+  :capital   | :capital            | true => true  // As in XMLParser.
+  :digit     | :digit              | _    => false
+  :digit     | _                   | _    => true
+  _          | :digit              | _    => true
+  _          | _                   | _    => false
+}
+
+fn starts_word_at(path: [Char], at: Size) -> Bool {
+  require at < path.size
+
+  before = path[..at].last_where(letter => kind_of(letter) != :mark) else '/'
+  after = path[at + 1..].first_where(letter => kind_of(letter) != :mark) else '/'
+  starts_word(kind_of(before), kind_of(path[at]), unicode.is_lower(after))
 }
 
 // Returns where the file's own name begins.
@@ -56,7 +73,7 @@ pub fn letter_points(path: [Char], name_start: Size, at: Size, is_first: Bool) -
 
   start = if at == 0 or path[at - 1] == '/' {
     name_start_points
-  } else if starts_word(kind_of(path[at - 1]), kind_of(path[at])) {
+  } else if starts_word_at(path, at) {
     word_start_points
   } else {
     0
