@@ -38,3 +38,8 @@ test "a word after a dash, an apostrophe or an acronym beats the middle of anoth
   )
   expect ranked([inside, at_start], query) == [at_start, inside]
 }
+
+test "a Greek or Turkish name in capitals is found by its small letters" {
+  (query, path) = each(("οδος", "ΟΔΟΣ.txt"), ("ışık", "IŞIK.txt"))
+  expect ranked([path], query) == [path]
+}
