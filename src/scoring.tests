@@ -49,3 +49,16 @@ test "however two words are joined, the second one's start is rewarded, and noth
     }
   }
 }
+
+test "in all of Unicode, a small letter finds its capital, and a capital finds only itself" {
+  for code in u32(0)..0x110000 {
+    letter = Char.of(code) else continue
+    (small, capital) = (unicode.lower_char(letter), unicode.upper_char(letter))
+    expect finds(small, letter)
+    if small == letter {
+      expect (letter, finds(letter, capital)) == (letter, true)
+    } else {
+      expect not finds(letter, small) and finds(letter, capital) == (letter == capital)
+    }
+  }
+}
