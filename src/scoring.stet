@@ -15,7 +15,16 @@ const word_start_points = 40
 const file_name_points = 8
 
 // A small letter also finds its capital. Anything else finds only itself.
-pub fn finds(typed: Char, letter: Char) -> Bool { typed == letter or typed == to_small(letter) }
+pub fn finds(typed: Char, letter: Char) -> Bool {
+  small = to_small(letter)
+  if typed == letter or typed == small { return true }
+
+  // Outside ASCII, a capital can have a second small letter, as Σ has ς beside σ.
+  Int(typed) >= 128
+    and small != letter
+    and unicode.upper_char(typed) == letter
+    and to_small(typed) == typed
+}
 
 fn to_small(letter: Char) -> Char {
   if Int(letter) < 128 { letter.lower_ascii() } else { unicode.lower_char(letter) }
