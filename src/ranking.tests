@@ -43,3 +43,7 @@ test "a Greek or Turkish name in capitals is found by its small letters" {
   (query, path) = each(("οδος", "ΟΔΟΣ.txt"), ("ışık", "IŞIK.txt"))
   expect ranked([path], query) == [path]
 }
+
+test "an accented letter finds a name that spells the accent separately" {
+  expect ranked(["cafe\u{301}.md"], "café") == ["cafe\u{301}.md"]
+}
