@@ -1,4 +1,5 @@
 import random
+import unicode
 import ./model { Entry, Key, Letter, Model }
 import ./ranking { File }
 
@@ -166,6 +167,39 @@ test "whatever is typed, wherever in the query, each Backspace takes back one ke
   for query in reverse queries {
     _ = screen.press(delete)
     expect screen.app.picker.query == query
+  }
+}
+
+// Each of these but the first two and the last can also be spelled as several code points.
+const composed_letters = "ae\u{e9}\u{e1}\u{c9}\u{1ec7}\u{439}\u{304c}\u{d55c}/".char_list()
+
+type ComposedLetter = Int where 0 <= it < composed_letters.size
+type Spelling = List<(ComposedLetter, Bool)> where it.size <= 6
+
+test "however a name's and a query's letters are spelled, the same rows and letters show" (
+  names: [Spelling; 3],
+  splits_query: Bool,
+) {
+  composed = names.map(name => name.map(((at, _)) => "{composed_letters[at]}").join("") + "z")
+  mixed = names.map(
+    name => name
+        .map(((at, is_split)) => {
+          letter = "{composed_letters[at]}"
+          if is_split { unicode.nfd(letter) } else { letter }
+        })
+        .join("")
+      + "z"
+  )
+
+  for letter in composed_letters {
+    query = "{letter}z"
+    var plain = Screen(composed), screen = Screen(mixed)
+    rows = listed(screen.press(if splits_query { unicode.nfd(query) } else { query }))
+    expect rows.map(row => unicode.nfc(row)) == listed(plain.press(query))
+
+    // What's picked is spelled as it is on the disk.
+    expect screen.app.picker.selection()
+      == plain.app.picker.hits.first_items(1).map(hit => mixed[hit.file])
   }
 }
 
