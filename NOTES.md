@@ -23,7 +23,7 @@ SPEC.md is a short brief. These are the readings that the program follows until 
 - If the folder that's asked for is itself ignored, the rules above it don't apply.
 - A link is listed, but never followed, and its preview names its target. Folders, pipes and devices aren't listed.
 - A folder or an ignore file that can't be read is reported on standard error, and the rest is listed.
-- A space in the query is a letter like any other, and accents count: "e" doesn't find "é", unless the name spells it as an "e" and a separate accent.
+- A space in the query is a letter like any other, and accents count: "e" doesn't find "é". An "e" with a separate accent is the same letter as "é", in a name or in the query.
 - Backspace takes back the last key typed, even an accent or a vowel sign. After a paste, another edit or a move within the query, it deletes a letter together with its accents.
 - With nothing typed, recent choices come first, from the latest back, and then the rest by name. Otherwise a tie goes to the path with fewer letters, and then follows that same order.
 - A choice is worth 40 points for an hour, 30 for a day, 20 for a week and 10 for 30 days. A letter that starts a word is worth 40.

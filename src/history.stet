@@ -2,6 +2,7 @@
 import json { Json }
 import ./matching
 import ./ranking { Boost, File }
+import ./scoring { letters_of }
 
 part proofs/history
 

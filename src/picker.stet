@@ -1,6 +1,7 @@
 // The picker's state, and what the user can do to it. It knows nothing of the screen or the disk.
 import ./matching
 import ./ranking { File, Hit, rank }
+import ./scoring { letters_of }
 
 pub type Picker {
   pub readonly files: List<File>,
@@ -17,7 +18,7 @@ pub type Picker {
   claim every hit in @hits { ranking.is_hit(@files, @query, hit) }
   claim every position, file in @files {
     @hits.any(hit => hit.file == position)
-      == (matching.best_score(file.path.char_list(), @query.char_list()) is not none)
+      == (matching.best_score(letters_of(file.path), letters_of(@query)) is not none)
   }
 
   claim @cursor < @hits.size or @cursor == 0
@@ -93,25 +94,25 @@ pub fn Picker.is_marked_at(self, row: Size) -> Bool {
 pub fn Picker.hidden_mark_count(self) -> Int {
   claim result == @marks.count(file => not @hits.any(hit => hit.file == file))
 
-  letters = @query.char_list()
-  @marks.count(file => matching.best_score(@files[file].path.char_list(), letters) is none)
+  letters = letters_of(@query)
+  @marks.count(file => matching.best_score(letters_of(@files[file].path), letters) is none)
 }
 
 pub fn Picker.path_at(self, row: Size) -> Str {
   require row < @hits.size
-  claim matching.best_score(result.char_list(), @query.char_list()) is not none
+  claim matching.best_score(letters_of(result), letters_of(@query)) is not none
 
   @files[@hits[row].file].path
 }
 
-// Returns the positions of the characters to light up in a row's path.
+// Returns which of `letters_of` a row's path to light up.
 pub fn Picker.highlights_at(self, row: Size) -> List<Size> {
   require row < @hits.size
   spec file = @files[@hits[row].file]
-  claim matching.is_placement(file.path.char_list(), @query.char_list(), result)
-  claim matching.earned(file.path.char_list(), result) + file.boost == @hits[row].points
+  claim matching.is_placement(letters_of(file.path), letters_of(@query), result)
+  claim matching.earned(letters_of(file.path), result) + file.boost == @hits[row].points
 
-  matching.best_places(@path_at(row).char_list(), @query.char_list())
+  matching.best_places(letters_of(@path_at(row)), letters_of(@query))
     else panic("every listed path has the query's letters")
 }
 

@@ -1,6 +1,7 @@
 // Chooses and orders the files to show for a query.
 import parallel
 import ./matching
+import ./scoring { letters_of }
 
 // The points that a file gets for having been chosen recently.
 pub type Boost = u8
@@ -18,7 +19,7 @@ pub data Hit {
 
 pub spec fn is_hit(files: [File], query: Str, hit: Hit) -> Bool {
   hit.file < files.size
-    and matching.best_score(files[hit.file].path.char_list(), query.char_list()) is some(score)
+    and matching.best_score(letters_of(files[hit.file].path), letters_of(query)) is some(score)
     and hit.points == score + files[hit.file].boost
 }
 
@@ -28,13 +29,17 @@ pub spec fn outranks(files: [File], query: Str, hit: Hit, other: Hit) -> Bool {
   if hit.file >= files.size or other.file >= files.size { return false }
   if hit.points != other.points { return hit.points > other.points }
 
-  length = files[hit.file].path.char_list().size
-  other_length = files[other.file].path.char_list().size
-  if query != "" and length != other_length { length < other_length } else { hit.file < other.file }
+  length = letters_of(files[hit.file].path).size
+  other_length = letters_of(files[other.file].path).size
+  if not letters_of(query).is_empty() and length != other_length {
+    length < other_length
+  } else {
+    hit.file < other.file
+  }
 }
 
 fn hit_for(file: File, position: Size, query: [Char]) -> Hit? {
-  path = file.path.char_list()
+  path = letters_of(file.path)
   score = try matching.best_score(path, query)
 
   // With nothing typed the list is for browsing, so it keeps the files' own order.
@@ -50,7 +55,7 @@ pub fn rank(files: [File], query: Str) -> List<Hit> {
   // Every hit has the letters, and every file that has them is a hit, just once.
   claim every hit in result { is_hit(files, query, hit) }
   claim every position, file in files {
-    if matching.best_score(file.path.char_list(), query.char_list()) is not none {
+    if matching.best_score(letters_of(file.path), letters_of(query)) is not none {
       result.count(hit => hit.file == position) == 1
     }
   }
@@ -60,7 +65,7 @@ pub fn rank(files: [File], query: Str) -> List<Hit> {
     every above in 0..row { outranks(files, query, result[above], result[row]) }
   }
 
-  letters = query.char_list()
+  letters = letters_of(query)
   found = parallel.filled_by(files.size, position => hit_for(files[position], position, letters))
   var hits = found.filter_map(hit => hit)
   prove every position, entry in found {
@@ -71,14 +76,12 @@ pub fn rank(files: [File], query: Str) -> List<Hit> {
     every j in 0..i { hits[j].file < hits[i].file }
   }
 
-  prove letters.is_empty() == (query == "")
-
   // Sorts are stable, so the later one decides, and the earlier one breaks its ties.
   hits.sort_by_int(hit => hit.length)
   hits.sort_by_int(hit => -hit.points)
   prove every hit in hits {
     hit.file < files.size
-      and hit.length == if query == "" { 0 } else { files[hit.file].path.char_list().size }
+      and hit.length == if letters.is_empty() { 0 } else { letters_of(files[hit.file].path).size }
   }
 
   prove every i in 0..hits.size {

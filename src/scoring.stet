@@ -14,6 +14,13 @@ const word_start_points = 40
 // Any letter in the file's own name, which is the part that people remember.
 const file_name_points = 8
 
+// A name may spell é as one code point, or as e and an accent. Either way it's the same letter.
+pub fn composed(text: Str) -> Text { unicode.nfc(text) }
+
+pub fn letters_of(text: Str) -> List<Char> {
+  if text.is_ascii() { text.char_list() } else { composed(text).char_list() }
+}
+
 // A small letter also finds its capital. Anything else finds only itself.
 pub fn finds(typed: Char, letter: Char) -> Bool {
   small = to_small(letter)

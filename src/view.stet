@@ -5,6 +5,7 @@ import ./path_row
 import ./picker { Picker }
 import ./preview { Preview }
 import ./query_input { QueryInput }
+import ./scoring
 
 // The list never has the focus, so its cursor is drawn as an inactive selection.
 pub const theme = ui.Theme { inactive_selection: Style { reverse: true } }
@@ -68,7 +69,7 @@ fn file_list(edit picker: Picker) {
       }
 
       room = columns - mark.text.size - scrollbar_width
-      lines = path_row.lines(picker.path_at(row), picker.highlights_at(row), room)
+      lines = path_row.lines(scoring.composed(picker.path_at(row)), picker.highlights_at(row), room)
       for index, line in lines {
         ui.styled_text([if index == 0 { mark } else { continuation }] + line, wraps: false)
       }

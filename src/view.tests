@@ -126,7 +126,7 @@ test "Page Up goes back as far as Page Down went" {
 test "Ctrl-W deletes a word, and Backspace a pasted letter along with its accents" {
   var screen = Screen(["a b", "a ce\u{301}"])
   before = listed(screen.press("a "))
-  expect listed(screen.press("\x1b[200~ce\u{301}\x1b[201~")) == ["[a ce\u{301}]"]
+  expect listed(screen.press("\x1b[200~ce\u{301}\x1b[201~")) == ["[a c\u{e9}]"]
   expect listed(screen.press(each("\x17", backspace + backspace))) == before
 }
 

@@ -27,7 +27,7 @@ fn History.listed(self, folder: Str, paths: List<Text>, now: Moment, query: Str)
 }
 
 spec fn score_of(path: Text, query: Str) -> Int? {
-  matching.best_score(path.char_list(), query.char_list())
+  matching.best_score(letters_of(path), letters_of(query))
 }
 
 // The order of the list, in terms of the paths and not their positions.
@@ -43,8 +43,8 @@ spec fn History.belongs_above(
   points = (score_of(path, query) else 0) + boost_for(@age_of(folder, path, now))
   other_points = (score_of(other, query) else 0) + boost_for(@age_of(folder, other, now))
   if points != other_points { return points > other_points }
-  if query != "" and path.char_list().size != other.char_list().size {
-    return path.char_list().size < other.char_list().size
+  if not letters_of(query).is_empty() and letters_of(path).size != letters_of(other).size {
+    return letters_of(path).size < letters_of(other).size
   }
 
   @goes_before(folder, paths, now, path, other)
