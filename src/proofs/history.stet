@@ -105,6 +105,8 @@ pub proof fn choosing_never_lowers_a_file(
       and later.listed(folder, paths, now, query) returns rows
       and appears_before(without, path, other) {
     prove rows.has(path) and rows.has(other)
+
+    // The chosen file belonged above the other.
     prove earlier.belongs_above(folder, paths, now, query, path, other)
 
     // The chosen file is no older than it was.
@@ -112,6 +114,8 @@ pub proof fn choosing_never_lowers_a_file(
 
     // The other is no younger.
     ages_after_choosing(earlier, later, chosen_in, chosen, chosen_at, folder, now, other)
+
+    // So the other can't have passed it.
     prove not later.belongs_above(folder, paths, now, query, other, path)
   }
 }
