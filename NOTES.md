@@ -1,11 +1,13 @@
 # Notes
 
 ## Open questions
-SPEC.md is a short brief. These are the readings that the program follows until the owner says otherwise.
+SPEC.md is a short brief. These are the readings that the program follows until the owner says otherwise. REVIEWS.md has the cases behind some of them, and a few smaller ones.
 
-- **What is "ignored"?** What git's ignore files rule out, and `.git` itself. Other hidden files are listed.
+- **What is "ignored"?** What git's ignore files rule out, and `.git` itself. Other hidden files are listed. Unlike git, it skips a tracked file that a rule matches, and doesn't read the global ignore file.
 - **Does case count in "contains the typed letters"?** A small letter also finds its capital. A capital finds only itself.
 - **What is "recently"?** Within the last 30 days, and the later the better.
+- **How long are choices kept?** For good, since dropping them by age would let a wrong clock wipe them out.
+- **Must two rows always look different?** No. Long paths that are shortened can look the same, and the whole path isn't shown anywhere.
 - **Is the cursor part of "the previous list"?** No. The same paths come back in the same order, and the cursor goes to the best one whenever the letters change.
 
 ## Rules that must always hold
