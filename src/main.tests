@@ -1,5 +1,6 @@
 // These tests run the real main on a simulated machine, with its output going to a pipe.
 import random
+import sim
 import tasks
 import extra/tui
 import server/scenarios {
@@ -178,7 +179,9 @@ test "pickers that finish at the same time keep each other's choices" with scena
   with_project(() => {
     pickers = [(start(), "main\r"), (start(), "util\r")]
     simulate(only: [], () => {
-      _ = tasks.map(pickers, ((picker, keys)) => finish(picker, keys))
+      // Longer delays can add up to the 5 s that `finish` waits, or that a picker waits its turn.
+      sim.set_max_delay(100ms)
+      expect tasks.map(pickers, ((picker, keys)) => finish(picker, keys).0) == [some(0), some(0)]
     })
 
     expect listed_order().last() == "README.md"
