@@ -233,6 +233,18 @@ test "a row whose lit letters don't fit on one line goes on to the next" {
   expect highlighted.lines().size == 2 and highlighted.contains(".json")
 }
 
+const statements = List.filled_by(30, n => "{templates}/monthly_statement_{n.zero_pad(2)}.html")
+
+test "a row keeps its file's name, and goes on to another line for it" {
+  var screen = Screen(statements, size: (80, 24))
+  expect listed(screen.press("billing/invoices/templates/mont"))[..4] == [
+    "services/[billing/invoices/templates]",
+    "↳ [/mont]hly_statement_00.html",
+    "services/[billing/invoices/templates]",
+    "↳ [/mont]hly_statement_01.html",
+  ]
+}
+
 test "on any width of screen, the row under the cursor shows every lit letter" {
   paths = List.filled_by(20, n => "{templates}/monthly_{n.zero_pad(2)}.html")
   query = each("billing/invoices/templates/monthly", "svcsblngnvcstmpltsmnthly")
