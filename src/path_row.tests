@@ -82,3 +82,30 @@ test "however narrow the row, each lit letter is in sight, and an ellipsis marks
     }
   }
 }
+
+table Letter | text: Str  | shown: Str {
+  narrow     | "b"        | "b"
+  wide       | "本"       | "本"
+  accented   | "x\u{301}" | "x\u{301}"
+  space      | " "        | " "
+  tab        | "\t"       | "\u{fffd}"
+}
+
+type Name = List<(Letter, Bool)> where 1 <= it.size <= 12
+
+test "whatever is lit, a row ends with its file's whole name, if that fits a row by itself" (
+  folder: List<(Piece, Bool)>,
+  name: Name,
+  spare: u8,
+) {
+  parts = folder.map(((piece, is_lit)) => (piece.text, is_lit))
+    + [("/", spare % 2 == 0)]
+    + name.map(((letter, is_lit)) => (letter.text, is_lit))
+  are_lit = parts.flat_map(((text, is_lit)) => List.filled(text.char_count(), is_lit))
+  highlights = List.filled_by(are_lit.size, at => Size(at)).filter(at => are_lit[at])
+  shown = name.map(((letter, _)) => letter.shown).join("")
+
+  columns = tui.display_width(shown) + Int(spare % 5)
+  runs = lines(parts.map(part => part.0).join(""), highlights, columns).flat_map(line => line)
+  expect runs.map(run => run.text).join("").ends_with(shown)
+}
