@@ -17,6 +17,7 @@ SPEC.md is a short brief. These are the readings that the program follows until 
 4. A file that I marked stays marked until I unmark it, even while the filter hides it.
 5. What's printed is exactly what I chose, and nothing is printed if I cancel.
 6. Having chosen a file recently never pushes it down the list, and one run never wipes out another's choices.
+7. Shortening a row never drops a lit letter, nor any of a file name that fits a row by itself.
 
 ## Other rules
 - The files are gathered once, before the screen appears. Keys that are typed meanwhile count.
@@ -31,7 +32,7 @@ SPEC.md is a short brief. These are the readings that the program follows until 
 - A choice is worth 40 points for an hour, 30 for a day, 20 for a week and 10 for 30 days. A letter that starts a word is worth 40.
 - A word starts after a space, a punctuation mark or a symbol, where digits start or end, and at a capital that follows or comes before a small letter, as in `fileName` and `XMLParser`.
 - A file has one date, by the clock of the run that last chose it. A date in the future counts as if it were as far in the past. A date stays in the history until history.json is deleted, though it counts for nothing after 30 days.
-- A path that's too wide loses letters that aren't lit, from the left. If its lit letters still don't fit, it goes on to as many more lines as they need, each starting with `↳`. A row that's taller than the list shows only its first lines.
+- A path that's too wide loses letters that aren't lit, from the left, but its file's name only loses any if it's wider than a row by itself. If what's kept still doesn't fit, it goes on to as many more lines as it needs, each starting with `↳`. A row that's taller than the list shows only its first lines.
 - The preview has the first 64 KiB of a file. If those have a NUL byte, it only says that the file is binary.
 - Enter does nothing if the list is empty and nothing is marked.
 - Marked files are printed in the order they were marked. Each path starts with the folder as it was given, and one that would start with a dash gets `./` before it.

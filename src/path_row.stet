@@ -8,22 +8,30 @@ pub const lit_style = Style { color: :magenta, bold: true, underline: true }
 const ellipsis = Run { text: "…", style: Style { dim: true } }
 
 // `highlights` counts characters, not bytes. A path that's wider than `columns` loses letters that
-// aren't lit. If it's still too wide, it gets as many lines as its lit letters need, and keeps as
-// many of the others as fit on those.
+// aren't lit, but none of a name that fits a row by itself. If it's still too wide, it gets as many
+// lines as those letters need, and keeps as many of the others as fit on those.
 pub fn lines(path: Str, highlights: [Size], columns: Int) -> List<List<Run>> {
-  whole = whole_runs(path, highlights)
-  least_width = tui.row_width(shortened(whole, 0))
-  if least_width <= columns or columns <= 0 { return [shortened(whole, columns)] }
+  (start, name) = whole_runs(path, highlights, kept_name(path, columns))
+  least_width = tui.row_width(shortened(start, name, 0))
+  if least_width <= columns or columns <= 0 { return [shortened(start, name, columns)] }
 
-  wrapped(shortened(whole, least_width.round_up(columns)), columns)
+  wrapped(shortened(start, name, least_width.round_up(columns)), columns)
 }
 
-// Letters go from the left, so that the file's name is the last to lose any.
-fn shortened(whole: [Run], columns: Int) -> List<Run> {
-  claim result.filter(run => run.style == lit_style) == whole.filter(run => run.style == lit_style)
+// Returns the file's own name, or nothing if it's wider than a row by itself.
+fn kept_name(path: Str, columns: Int) -> Str {
+  name = path.cut_last('/').1 else path
+  if tui.display_width(printf.replace_control_chars(name)) <= columns { name } else { "" }
+}
 
-  var excess = tui.row_width(whole) - columns, row = List<Run>()
-  for run in whole {
+// Letters go from the left of `start`, so that those nearest to the path's end are the last to go.
+fn shortened(start: [Run], name: [Run], columns: Int) -> List<Run> {
+  claim result.filter(run => run.style == lit_style)
+    == (start + name).filter(run => run.style == lit_style)
+  claim result.size >= name.size and result[result.size - name.size..] == name
+
+  var excess = tui.row_width(start) + tui.row_width(name) - columns, row = List<Run>()
+  for run in start {
     width = tui.display_width(run.text)
     if excess <= 0 or width <= 1 or run.style == lit_style {
       row.push(run)
@@ -34,7 +42,7 @@ fn shortened(whole: [Run], columns: Int) -> List<Run> {
     }
   }
 
-  row
+  row + name
 }
 
 // tui.wrap is for prose, and would let a lit space pass the edge.
@@ -64,17 +72,20 @@ fn add_text(edit row: List<Run>, text: Str, style: Style) {
   }
 }
 
-// A letter and its accents share a cell, so they're lit together.
-fn whole_runs(path: Str, highlights: [Size]) -> List<Run> {
-  var row = List<Run>(), start = 0
+// Returns the runs before `name`, which the path ends with, and then that name's. A letter and its
+// accents share a cell, so they're lit together.
+fn whole_runs(path: Str, highlights: [Size], name: Str) -> (List<Run>, List<Run>) {
+  name_start = path.char_count() - name.char_count()
+  var before_name = List<Run>(), in_name = List<Run>(), start = 0
   for grapheme in unicode.graphemes(path) {
     end = start + grapheme.char_count()
     style = if highlights.any(at => start <= at < end) { lit_style } else { Style {} }
+    edit row = if end <= name_start { before_name } else { in_name }
     add_text(edit row, printf.replace_control_chars(grapheme), style)
     start = end
   }
 
-  row
+  (before_name, in_name)
 }
 
 // Leaves out at least `columns` columns, or else all of the text.

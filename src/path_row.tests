@@ -23,10 +23,18 @@ test "a long path keeps its lit letters and its end" {
 }
 
 test "lit letters that don't fit on one line go on to the next" {
-  expect drawn("one/two/three/main.c", [4, 5, 6, 7, 8], 7) == "…[two/t]…"
-  expect drawn("one/two/three/main.c", [4, 5, 6, 7, 8], 6) == "…[two/t]\n…ain.c"
+  expect drawn("one/two/three/main.c", [4, 5, 6, 7, 8], 13) == "…[two/t]…main.c"
+  expect drawn("one/two/three/main.c", [4, 5, 6, 7, 8], 7) == "…[two/t]…\n/main.c"
+  expect drawn("one/two/three/main.c", [4, 5, 6, 7, 8], 6) == "…/[two/]\n[t]hree/\nmain.c"
   expect drawn("a語 b", [0, 1, 2, 3], 2) == "[a]\n[語]\n[ b]"
   expect drawn("ae\u{301}", [0, 1], 1) == "[a]\n[e\u{301}]"
+}
+
+test "only a name that's wider than a row loses letters" {
+  expect drawn("main.c", [], 6) == "main.c"
+  expect drawn("one/two/main.c", [], 6) == "…/two/\nmain.c"
+  expect drawn("one/two/main.c", [], 5) == "…in.c"
+  expect drawn("one/two/long_name.c", [8, 9], 7) == "…[lo]…e.c"
 }
 
 table Piece | text: Str {
@@ -44,7 +52,14 @@ test "exactly the highlighted letters are lit, and they fit if there's room for 
   lit = highlights.map(at => pieces[at].0.text).join("")
 
   // At worst there's an ellipsis on each side of every lit letter.
-  columns = tui.display_width(lit) + highlights.size + 1 + Int(spare % 8)
+  var columns = tui.display_width(lit) + highlights.size + 1 + Int(spare % 8)
+
+  // A name that fits a row by itself needs room for its other letters too.
+  name = pieces.split_where(piece => piece.0 == :slash).last() else []
+  if name.sum(piece => tui.display_width(piece.0.text)) <= columns {
+    columns += name.filter(piece => not piece.1).sum(piece => tui.display_width(piece.0.text))
+  }
+
   [row] = lines(path, highlights, columns) else panic("there's room for it on one line")
   expect row.filter(run => run.style == lit_style).map(run => run.text).join("") == lit
   expect tui.row_width(row) <= columns
