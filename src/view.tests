@@ -1,4 +1,5 @@
 import random
+import system
 import unicode
 import ./model { Entry, Key, Letter, Model }
 import ./ranking { File }
@@ -260,6 +261,51 @@ test "a row that's taller than the list shows its first lines, and can be passed
   var screen = Screen(["1/{templates}", "2/{templates}"], size: (24, 6))
   expect listed(screen.press(templates)) == ["1/[servi]", "↳ [ces/bil]"]
   expect listed(screen.press(down)) == ["2/[servi]", "↳ [ces/bil]"]
+}
+
+// Returns the lines between the panels and the key help.
+fn below_list(frame: tui.Frame) -> List<Text> {
+  lines = frame.runs().map(runs => runs.map(run => run.text).join(""))
+  border = lines.find_last_where(line => line.starts_with("╰")) else panic("there are no panels")
+  lines[border + 1..frame.rows - 1].map(line => copy line.trim_end())
+}
+
+test "the whole path under the cursor is below the list, where rows look the same" {
+  paths = ["admin", "mobile", "store"].map(
+    package => "packages/{package}/src/components/settings/AccountSettings.tsx"
+  )
+  var screen = Screen(paths, size: (80, 24))
+  expect below_list(screen.press("accset")) == [paths[0]]
+  expect below_list(screen.press(down)) == [paths[2]]
+
+  _ = screen.press("\r")
+  expect screen.app.is_accepted and screen.app.picker.selection() == [paths[2]]
+}
+
+test "no path is below an empty list" {
+  var screen = Screen(statements, size: (80, 24))
+  expect below_list(screen.press("billing/invoices/templates/montz")) == []
+  expect below_list(screen.press(backspace)) == [statements[0]]
+}
+
+test "a wide path goes on to more lines, up to a third of the screen, and then loses its middle" {
+  var screen = Screen([statements[7], "a".repeat(100) + "z".repeat(100)], size: (40, 12))
+  expect below_list(screen.press(""))
+    == ["services/billing/invoices/templates/mont", "hly_statement_07.html"]
+  expect below_list(screen.press(down))
+    == ["a".repeat(40), "a".repeat(39) + "…", "z".repeat(40), "z".repeat(40)]
+}
+
+test "on a tiny screen, the path gives way so that the list keeps one line" {
+  (rows, path_lines) = each((5, 0), (6, 1), (7, 2))
+  var screen = Screen(["a/".repeat(100) + "z"], size: (40, rows))
+  frame = screen.press("")
+  expect listed(frame) == ["…/a/a/a/a/a/a/z"] and below_list(frame).size == path_lines
+}
+
+test "the path below the list has its control characters and invalid bytes replaced" {
+  var screen = Screen([system.decode_file_name(['a', '\t', '\n', 0x1b, 0xff, 'z'])])
+  expect below_list(screen.press("")) == ["a\u{fffd}\u{fffd}\u{fffd}\u{fffd}z"]
 }
 
 // One of the list's rows, as a user sees it.
