@@ -308,6 +308,101 @@ test "the path below the list has its control characters and invalid bytes repla
   expect below_list(screen.press("")) == ["a\u{fffd}\u{fffd}\u{fffd}\u{fffd}z"]
 }
 
+type ScreenSize = (Columns, Rows)
+type Columns = Int where 20 <= it <= 90
+type Rows = Int where 5 <= it <= 24
+
+// A file's folder is these letters, this many times.
+type LongFiles = List<(Name, Repeats)> where it.size <= 12
+type Repeats = Int where 0 <= it <= 60
+
+type Move = press(Key) | page(Bool) | wheel(Bool) | click(Rows) | resize(ScreenSize)
+type Moves = List<Move> where it.size <= 20
+
+fn Screen.make_move(edit self, move: Move) -> tui.Frame {
+  match move {
+    :press(key) => @press(key.bytes())
+    :page(is_down) => @press(if is_down { page_down } else { page_up })
+    :wheel(is_down) => @press(if is_down { "\x1b[<65;4;3M" } else { "\x1b[<64;4;3M" })
+    :click(row) => @press("\x1b[<0;4;{row - 2}M\x1b[<0;4;{row - 2}m")
+    :resize(size) => {
+      @session.resize(size)
+      @press("")
+    }
+  }
+}
+
+fn lines_needed(path: Str, columns: Int) -> Int {
+  var count = 1, used = 0
+  for letter in path.chars {
+    width = if letter == '語' { 2 } else { 1 }
+    if used + width > columns { (count, used) = (count + 1, 0) }
+    used += width
+  }
+
+  count
+}
+
+fn expect_path_in_sight(frame: tui.Frame, path: Str) {
+  lines = below_list(frame)
+  needed = lines_needed(path, frame.columns)
+  expect lines.size == min(needed, min(frame.rows / 3, frame.rows - 5))
+  if lines.size == needed {
+    expect lines.join("") == path
+  } else if not lines.is_empty() {
+    [start, end] = lines.join("").split_text("…").list() else panic("there's one gap")
+    expect path.starts_with(start) and path.ends_with(end)
+
+    // Each side has about half of the room, though a wide letter can leave a line's end unused.
+    least = lines.size * (frame.columns - 1) / 2 - 3
+    expect tui.display_width(start) >= least and tui.display_width(end) >= least
+  }
+
+  // The cursor's row is that file's. It's cut short only if it fills the list.
+  row = ui.highlighted_text(frame)
+  letters = row.lines().map(line => line.trim().trim_prefix("↳ ")).join("")
+  expect letters.ends_with(path.last_bytes(3)) or row.lines().size == frame.rows - 4 - lines.size
+  expect not row.is_blank()
+}
+
+fn expect_to_see_each_pick(files: LongFiles, size: ScreenSize, moves: [Move]) {
+  // A space at the end of a line couldn't be read back.
+  paths = List.filled_by(files.size, n => {
+    folder = model.spelled(files[n].0).replace(" ", "_").repeat(files[n].1)
+    "{n}{folder}/{n.zero_pad(2)}"
+  })
+
+  var screen = Screen(paths, size)
+  for move in [Move.resize(size)] + moves {
+    if move is :press(:control(:tab | :shift_tab)) { continue }
+    frame = screen.make_move(move)
+    match screen.app.picker.selection().first() {
+      some(path) => expect_path_in_sight(frame, path)
+      none => expect below_list(frame) == []
+    }
+  }
+}
+
+test "however the cursor moves, on any screen, the path below the list is what Enter picks" (
+  files: LongFiles,
+  size: ScreenSize,
+  moves: Moves,
+) {
+  expect_to_see_each_pick(files, size, moves)
+}
+
+test "so it is as the cursor passes short and long paths, which change the list's height" {
+  files = List.filled_by(12, n => (Name([:a, :wide, :slash, :b]), Repeats(n % 3 * 30)))
+  (forward, back) = each(
+    (Move.press(:control(:down)), Move.press(:control(:up))),
+    (Move.page(true), Move.page(false)),
+    (Move.wheel(true), Move.wheel(false)),
+    (Move.click(7), Move.click(5)),
+  )
+  moves = List.filled(12, forward) + List.filled(12, back)
+  expect_to_see_each_pick(files, (each(21, 80), each(6, 9, 12, 15)), moves)
+}
+
 // One of the list's rows, as a user sees it.
 data SeenRow { path: Text, lit: List<Int>, is_marked: Bool, has_cursor: Bool }
 
@@ -344,12 +439,18 @@ fn expect_list(frame: tui.Frame, expected: Model) {
   if paths.is_empty() {
     expect listed(frame)
       == [if expected.files.is_empty() { "No files here" } else { "No path has those letters" }]
+    expect below_list(frame) == []
     return
   }
 
+  // The path under the cursor is below the list, marked or not, unless there's no room for it.
+  below = if frame.rows > 5 { [paths[expected.cursor]] } else { List<Text>() }
+  expect below_list(frame) == below
+
   // The panel is as full as it can be, with rows that follow each other, and one has the cursor.
   rows = seen_rows(frame)
-  expect rows.size == min(paths.size, frame.rows - 4) and rows.count(row => row.has_cursor) == 1
+  expect rows.size == min(paths.size, frame.rows - 4 - below.size)
+    and rows.count(row => row.has_cursor) == 1
   top = expected.cursor - (rows.find_where(row => row.has_cursor) else 0)
   expect top >= 0 and rows.map(row => row.path) == paths[top..].first_items(rows.size)
 
