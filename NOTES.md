@@ -7,7 +7,6 @@ SPEC.md is a short brief. These are the readings that the program follows until 
 - **Does case count in "contains the typed letters"?** A small letter also finds its capital. A capital finds only itself.
 - **What is "recently"?** Within the last 30 days, and the later the better.
 - **How long are choices kept?** For good, since dropping them by age would let a wrong clock wipe them out.
-- **Must two rows always look different?** No. Long paths that are shortened can look the same, and the whole path isn't shown anywhere.
 - **Is the cursor part of "the previous list"?** No. The same paths come back in the same order, and the cursor goes to the best one whenever the letters change.
 
 ## Rules that must always hold
@@ -18,6 +17,7 @@ SPEC.md is a short brief. These are the readings that the program follows until 
 5. What's printed is exactly what I chose, and nothing is printed if I cancel.
 6. Having chosen a file recently never pushes it down the list, and one run never wipes out another's choices.
 7. Shortening a row never drops a lit letter, nor any of a file name that fits a row by itself.
+8. The path that's shown below the list is always the one under the cursor, and is what Enter picks when nothing is marked.
 
 ## Other rules
 - The files are gathered once, before the screen appears. Keys that are typed meanwhile count.
@@ -33,6 +33,8 @@ SPEC.md is a short brief. These are the readings that the program follows until 
 - A word starts after a space, a punctuation mark or a symbol, where digits start or end, and at a capital that follows or comes before a small letter, as in `fileName` and `XMLParser`.
 - A file has one date, by the clock of the run that last chose it. A date in the future counts as if it were as far in the past. A date stays in the history until history.json is deleted, though it counts for nothing after 30 days.
 - A path that's too wide loses letters that aren't lit, from the left, but its file's name only loses any if it's wider than a row by itself. If what's kept still doesn't fit, it goes on to as many more lines as it needs, each starting with `↳`. A row that's taller than the list shows only its first lines.
+- The whole path under the cursor, relative to the folder, is shown without highlights between the panels and the key help, across the screen's width. Nothing is shown there when the list is empty. Control characters and invalid bytes are replaced, as in a row.
+- A path that's wider than the screen goes on to more lines there, up to a third of the screen's height, rounded down. Beyond that it loses letters from its middle, marked by `…`. On a tiny screen it gives way so that the list keeps one line. The cursor's row stays in sight.
 - The preview has the first 64 KiB of a file. If those have a NUL byte, it only says that the file is binary.
 - Enter does nothing if the list is empty and nothing is marked.
 - Marked files are printed in the order they were marked. Each path starts with the folder as it was given, and one that would start with a dash gets `./` before it.

@@ -1,4 +1,4 @@
-// Draws a path as a row of the list, with some of its letters lit.
+// Draws a path as a row of the list, with some of its letters lit, or in full below the list.
 import printf
 import unicode
 import extra/tui { Run, Style }
@@ -43,6 +43,31 @@ fn shortened(start: [Run], name: [Run], columns: Int) -> List<Run> {
   }
 
   row + name
+}
+
+// A path that needs more than `max_lines` loses as few letters as it can, from its middle.
+pub fn in_full(path: Str, columns: Int, max_lines: Int) -> List<List<Run>> {
+  claim result.size <= max(max_lines, 0)
+
+  if columns <= 0 or max_lines <= 0 { return [] }
+  whole = printf.replace_control_chars(path)
+  var drawn = wrapped([Run { text: whole }], columns)
+  var kept_width = min(tui.display_width(whole), columns * max_lines)
+
+  // This can take several tries, since a wide letter may leave the end of a line unused.
+  while drawn.size > max_lines {
+    kept_width -= 1
+    drawn = wrapped(without_middle(whole, kept_width), columns)
+  }
+
+  drawn
+}
+
+// Keeps at most `kept_width` columns of a wider text, half from each end.
+fn without_middle(text: Str, kept_width: Size) -> List<Run> {
+  start = tui.truncate(text, kept_width / 2 + 1).trim_suffix(ellipsis.text)
+  end = without_start(text, tui.display_width(text) - (kept_width - tui.display_width(start)))
+  [Run { text: start }, ellipsis, Run { text: end }]
 }
 
 // tui.wrap is for prose, and would let a lit space pass the edge.

@@ -124,3 +124,38 @@ test "whatever is lit, a row ends with its file's whole name, if that fits a row
   runs = lines(parts.map(part => part.0).join(""), highlights, columns).flat_map(line => line)
   expect runs.map(run => run.text).join("").ends_with(shown)
 }
+
+type MaxLines = Int where 1 <= it <= 5
+
+// These join in each way that Unicode has, or have no width, or are replaced.
+const odd_letters =
+  "a語\u{301}क\u{93e}\u{94d}\u{1112}\u{1161}\u{1f1e9}👩\u{200d}\u{fe0f}\u{200b}\t".char_list()
+
+type OddLetter = Int where 0 <= it < odd_letters.size
+
+test "in full, a path of any letters stays in its room, and loses some only if it fills that" (
+  letters: List<OddLetter>,
+  columns: Columns,
+  max_lines: MaxLines,
+) {
+  path = letters.map(at => "{odd_letters[at]}").join("")
+  whole = path.replace("\t", "\u{fffd}")
+  drawn_lines = in_full(path, columns, max_lines).map(line => line.map(run => run.text).join(""))
+  expect drawn_lines.size <= max_lines
+
+  // A letter is never split from its signs, so one that's wider than a line has that to itself.
+  for line in drawn_lines {
+    width = tui.display_width(line)
+    expect width <= columns or unicode.graphemes(line).any(one => tui.display_width(one) == width)
+  }
+
+  match drawn_lines.join("").cut_text("…") {
+    (all, none) => expect all == whole
+    (start, some(end)) => {
+      expect whole.starts_with(start)
+        and whole.ends_with(end)
+        and start.size + end.size < whole.size
+      expect in_full(path, columns, whole.size).size > max_lines
+    }
+  }
+}

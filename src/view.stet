@@ -18,6 +18,9 @@ const continuation = Run { text: "↳ ", style: theme.muted }
 const scrollbar_width = 1
 const scroll_rows = 5
 
+// The query, the panels' two borders, one line of the list and the key help.
+const reserved_rows = 5
+
 pub data App {
   picker: Picker,
   input: QueryInput = QueryInput.new(),
@@ -30,13 +33,17 @@ pub data App {
 
 pub fn show(edit app: App, load_preview: fn(Str) -> Preview) {
   ui.intercept_keys(event => handle_key(edit app, event))
-  query_line(app.input, app.picker)
-  ui.row(height: :fill, () => {
-    ui.panel("Files", width: :fill, height: :fill, () => file_list(edit app.picker))
-    ui.panel("Preview", width: :fill, height: :fill, () => preview_pane(edit app, load_preview))
-  })
+  ui.with_size((columns, rows) => {
+    query_line(app.input, app.picker)
+    ui.row(height: :fill, () => {
+      ui.panel("Files", width: :fill, height: :fill, () => file_list(edit app.picker))
+      ui.panel("Preview", width: :fill, height: :fill, () => preview_pane(edit app, load_preview))
+    })
 
-  status_line(app.picker)
+    // This comes after the list, which may move the cursor.
+    cursor_path(app.picker, columns, rows)
+    status_line(app.picker)
+  })
 }
 
 fn query_line(input: QueryInput, picker: Picker) {
@@ -104,6 +111,16 @@ fn preview_pane(edit app: App, load_preview: fn(Str) -> Preview) {
 
   if ui.is_pressed(:down, mods: :shift) { ui.scroll_by(name, scroll_rows) }
   if ui.is_pressed(:up, mods: :shift) { ui.scroll_by(name, -scroll_rows) }
+}
+
+// Two rows can be shortened to the same letters, so this says which file Enter would pick.
+fn cursor_path(picker: Picker, screen_columns: Size, screen_rows: Size) {
+  if picker.hits.is_empty() { return }
+  path = scoring.composed(picker.path_at(picker.cursor))
+  max_lines = min(screen_rows / 3, screen_rows - reserved_rows)
+  for line in path_row.in_full(path, screen_columns, max_lines) {
+    ui.styled_text(line, wraps: false)
+  }
 }
 
 fn status_line(picker: Picker) {

@@ -218,10 +218,10 @@ test "a long path is shortened around its lit letters" {
 const templates = "services/billing/invoices/templates"
 
 test "a row whose lit letters don't fit on one line goes on to the next" {
-  var screen = Screen([
-    "{templates}/monthly_statement_summary.html",
-    "{templates}/monthly_statement_summary.json",
-  ])
+  var screen = Screen(
+    ["{templates}/monthly_statement_summary.html", "{templates}/monthly_statement_summary.json"],
+    size: (80, 9),
+  )
   frame = screen.press("billing/invoices/templates/monthly\t")
   expect listed(frame) == [
     "* services/[billing/invoices/templates]",
@@ -258,7 +258,7 @@ test "on any width of screen, the row under the cursor shows every lit letter" {
 }
 
 test "a row that's taller than the list shows its first lines, and can be passed" {
-  var screen = Screen(["1/{templates}", "2/{templates}"], size: (24, 6))
+  var screen = Screen(["1/{templates}", "2/{templates}"], size: (24, 8))
   expect listed(screen.press(templates)) == ["1/[servi]", "↳ [ces/bil]"]
   expect listed(screen.press(down)) == ["2/[servi]", "↳ [ces/bil]"]
 }
