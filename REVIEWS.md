@@ -14,11 +14,5 @@ Tried the built program on a real terminal: names and queries in several scripts
 | Type "parser" or "final" | Reward the word in XMLParser.java and Report—final.txt (SPEC.md) | Put sparser.java and semifinal.txt first |
 | Type "οδος" or "ışık" | List ΟΔΟΣ.txt or IŞIK.txt (NOTES.md) | Said that no path has those letters |
 
-### For the owner to decide
-These were seen, and left as they are.
-- **Should a tracked file be listed even if a rule ignores it?** One that was added by `git add -f` can't be picked, and nothing says why. Listing it means reading git's index.
-- **Should git's global ignore file count?** What only `~/.config/git/ignore` rules out is listed.
-- **Should the whole path under the cursor be shown somewhere?** Shortened rows can look the same. At 80 columns, a .html and a .json file both showed as `…billing/invoices/templates/monthl…`. On a tiny screen, a row that's taller than the list also hides some lit letters.
-- **Should another user's repository count from its subfolders?** Its rules above the folder are left out, with a warning.
-- **Should any `.git` make a repository?** An empty one stops the outer rules, where git would carry on with them.
-- **May the history keep old choices for good?** It now does, so that a wrong clock can't wipe it. 100,000 picked paths take 8 MB and 30 ms to read. The alternative is to keep a fixed number.
+### Left to the owner, who has decided
+The whole path under the cursor is now shown, and git's global ignore file counts. The rest stay as they were, and are rules in NOTES.md: tracked files that a rule matches, another user's repository, an empty `.git`, old choices, and rows that are taller than the list.
