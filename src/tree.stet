@@ -4,7 +4,9 @@ import file_trees
 import glob
 import io
 import system
+import ./any_file
 import ./git_folder
+import ./global_ignore
 import ./ignores { Ignores, Layer }
 
 pub data Listing {
@@ -19,8 +21,9 @@ pub fn gather(top: Path) -> Listing {
   folder = io.Folder.open_to_read(top)
   location = io.real_path(top)
   var listing = Listing {}
-  var (ignores, top_prefix) = rules_from_above(top, edit listing.problems)
-  ignores.enter(read_layer(folder, location, top_prefix, edit listing.problems))
+  global_file = global_ignore.find(edit listing.problems)
+  var (ignores, top_prefix) = rules_from_above(top, global_file, edit listing.problems)
+  ignores.enter(read_layer(folder, location, top_prefix, global_file, edit listing.problems))
 
   file_trees.walk_in(folder, entry => {
     path = system.decode_file_name(entry.relative_path)
@@ -34,7 +37,9 @@ pub fn gather(top: Path) -> Listing {
         }
 
         prefix = "{top_prefix}{path}/"
-        ignores.enter(read_layer(subfolder, "{location}/{path}", prefix, edit listing.problems))
+        layer =
+          read_layer(subfolder, "{location}/{path}", prefix, global_file, edit listing.problems)
+        ignores.enter(layer)
       }
       :found(:file) | :found(:link) => {
         if not ignores.skips(top_prefix + path, is_folder: false) { listing.paths.push(path) }
@@ -56,7 +61,7 @@ fn open_subfolder(entry: file_trees.WalkEntry) -> io.Folder? {
 
 // If `top` is inside a repository, returns the rules of the folders above it, and the prefix that
 // its paths have in that repository.
-fn rules_from_above(top: Path, edit problems: List<Text>) -> (Ignores, Text) {
+fn rules_from_above(top: Path, global_file: Str?, edit problems: List<Text>) -> (Ignores, Text) {
   var ignores = Ignores.new(), prefix = ""
   {
     found = file_details.find_upward(top, [".git"]) else return (ignores, prefix)
@@ -65,7 +70,7 @@ fn rules_from_above(top: Path, edit problems: List<Text>) -> (Ignores, Text) {
     root = io.real_path(found.folder)
     var folder = io.Folder.open_to_read(found.folder)
     for name in found.subfolder.split('/') {
-      ignores.enter(read_layer(folder, "{root}/{prefix}", prefix, edit problems))
+      ignores.enter(read_layer(folder, "{root}/{prefix}", prefix, global_file, edit problems))
 
       // Someone who asks for an ignored folder wants to see what's in it.
       if ignores.skips(prefix + name, is_folder: true) { ignores = Ignores.new() }
@@ -80,16 +85,35 @@ fn rules_from_above(top: Path, edit problems: List<Text>) -> (Ignores, Text) {
 }
 
 // `location` is the folder's absolute path.
-fn read_layer(folder: io.Folder, location: Str, prefix: Str, edit problems: List<Text>) -> Layer {
+fn read_layer(
+  folder: io.Folder,
+  location: Str,
+  prefix: Str,
+  global_file: Str?,
+  edit problems: List<Text>,
+) -> Layer {
   var is_repository = false
   excluded = read_rules(edit problems, () => {
     is_repository = folder.exists(".git")
     if is_repository { git_folder.read_exclude_file(location) } else { [] }
   })
 
-  // These go last, since the last rule that matches wins, and they outrank the others.
+  global = if is_repository { read_global_rules(location, global_file, edit problems) } else { "" }
   ignored = read_rules(edit problems, () => folder.read(".gitignore"))
-  Layer { prefix, rules: glob.parse_gitignore("{excluded}\n{ignored}"), is_repository }
+
+  // The last rule that matches wins, so each of these outranks those before it.
+  Layer { prefix, rules: glob.parse_gitignore("{global}\n{excluded}\n{ignored}"), is_repository }
+}
+
+// `root` is the absolute path of a repository's top.
+fn read_global_rules(root: Str, global_file: Str?, edit problems: List<Text>) -> Text {
+  file = global_file else return ""
+  var failures = List<Text>()
+  rules = read_rules(edit failures, () => any_file.read(any_file.resolve(root, file)) else [])
+
+  // Every repository reads this file, and one warning is enough.
+  for failure in take failures { problems.push_unique(failure) }
+  rules
 }
 
 // The text is decoded as names are, so that a rule can match a name that isn't UTF-8.

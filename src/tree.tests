@@ -1,8 +1,10 @@
 import file_details
-import system { FakeDisk }
+import system { FakeDisk, FakeEnv }
 import unix { FakeProcess }
 
-with Fs, Disk, FileInfo, FileControl = FakeDisk.new(), Process = FakeProcess.new()
+with Fs, Disk, FileInfo, FileControl = FakeDisk.new(),
+  Process = FakeProcess.new(),
+  Env = FakeEnv { vars: Map.of_pairs([("HOME", "/here/home")]) }
 
 fn create(files: [(Str, Str)]) {
   for (path, contents) in files { Fs.files[path] = copy contents.bytes }
@@ -123,4 +125,83 @@ test "a .git file that leads nowhere, or to a pipe, has no exclude file" {
   io.make_folders("odd/info")
   file_details.make_pipe("odd/info/exclude", 0o600)
   expect gather("top") == Listing { paths: ["a"] }
+}
+
+const global_file = "home/.config/git/ignore"
+
+test "the global ignore file counts in a repository, and not outside one" {
+  create([(global_file, "*.swp\n.idea/\n"), ("top/.git/HEAD", "")])
+  for name in ["main.c", "main.c.swp", ".idea/workspace.xml"] {
+    create([("top/{name}", ""), ("plain/{name}", "")])
+  }
+
+  expect gather("top") == Listing { paths: ["main.c"] }
+  expect gather("top/.idea") == Listing { paths: ["workspace.xml"] }
+  expect gather("plain") == Listing { paths: [".idea/workspace.xml", "main.c", "main.c.swp"] }
+}
+
+test "the exclude file and every .gitignore outrank the global ignore file" {
+  (rules, also_listed) = each(
+    ("top/.git/info/exclude", List<Text>()),
+    ("top/.gitignore", [".gitignore"]),
+    ("top/src/.gitignore", ["src/.gitignore"]),
+  )
+  create([(global_file, "*.swp\n!a.o"), (rules, "!keep.swp\n*.o"), ("top/.git/HEAD", "")])
+  create([("top/src/a.o", ""), ("top/src/keep.swp", ""), ("top/src/other.swp", "")])
+  expect gather("top") == Listing { paths: also_listed + ["src/keep.swp"] }
+}
+
+test "the global rules start at each repository's own top" {
+  create([(global_file, "/notes"), ("top/a/.git/HEAD", ""), ("top/a/b/.git", "gitdir: x")])
+  for folder in ["top", "top/a", "top/a/b", "top/a/b/doc", "top/a/doc"] {
+    create([("{folder}/notes", "")])
+  }
+
+  expect gather("top") == Listing { paths: ["a/b/doc/notes", "a/doc/notes", "notes"] }
+  expect gather("top/a/doc") == Listing { paths: ["notes"] }
+}
+
+test "the global ignore file is under XDG_CONFIG_HOME, unless that's empty" {
+  create([(global_file, "a"), ("xdg/git/ignore", "b"), ("top/.git/HEAD", "")])
+  create([("top/a", ""), ("top/b", "")])
+  (value, listed) = each(("/here/xdg", "a"), ("xdg/", "a"), ("", "b"))
+  Env.vars["XDG_CONFIG_HOME"] = value
+  expect gather("top") == Listing { paths: [listed] }
+}
+
+test "the global ignore file may be a link, and one that leads nowhere gets no warning" {
+  create([("dotfiles/ignore", "a"), ("top/.git/HEAD", ""), ("top/a", "")])
+  (target, paths) = each(
+    ("/here/dotfiles/ignore", List<Text>()),
+    ("../../../dotfiles/ignore", []),
+    ("gone", ["a"]),
+    ("/here/top/a/b", ["a"]),
+    ("/dev/null", ["a"]),
+  )
+  io.make_folders("home/.config/git")
+  file_details.make_symlink(system.any_path(target), "home/.config/git/ignore")
+  expect gather("top") == Listing { paths }
+}
+
+type Obstacle = denied | folder | pipe | link_loop
+
+fn make_unreadable(path: Str, obstacle: Obstacle) {
+  io.make_folders("home/.config/git")
+  match obstacle {
+    :denied => {
+      create([(path, "")])
+      Fs.denied = [path]
+    }
+    :folder => create([("{path}/inside", "")])
+    :pipe => file_details.make_pipe(system.any_path(path), 0o600)
+    :link_loop => file_details.make_symlink(system.any_path("/here/{path}"), system.any_path(path))
+  }
+}
+
+test "a global ignore file that can't be read gets one warning, and the other rules still count" {
+  create([("top/.git/info/exclude", "a"), ("top/a", ""), ("top/b/.git", ""), ("top/b/c", "")])
+  make_unreadable(global_file, each(Obstacle.all))
+  listing = gather("top")
+  expect listing.paths == ["b/c"] and listing.problems.size == 1
+  expect listing.problems[0].contains(global_file)
 }
