@@ -128,7 +128,15 @@ test "nor can the name of the folder that was asked for" with scenarios {
   })
 }
 
-type Source = given_folder | subfolder | file_name | contents | warning | history | paste
+type Source =
+  | given_folder
+  | subfolder
+  | file_name
+  | contents
+  | warning
+  | git_setting
+  | history
+  | paste
 
 test "no outside text reaches the terminal with its control characters" with scenarios {
   source = each(Source.all)
@@ -140,6 +148,7 @@ test "no outside text reaches the terminal with its control characters" with sce
     top = "odd{texts[:given_folder]}"
     write_file("{top}/a{texts[:subfolder]}/b{texts[:file_name]}", texts[:contents])
     write_file("{top}/c{texts[:warning]}/.gitignore/is_a_folder", "")
+    write_file("home/.gitconfig", "[core]\nexcludesFile = ~{texts[:git_setting]}")
     write_file(history_path, "\{\"chosen_at\":\{\"{texts[:history]}\":0}}")
 
     picker = start_command(top, has_terminal: true)
@@ -148,6 +157,19 @@ test "no outside text reaches the terminal with its control characters" with sce
     expect_to_show(picker, "1 marked")
     expect finish(picker, "\r").0 == 0
     expect commands.filter(command => picker.terminal_output().contains(command)) == []
+  })
+}
+
+test "the global ignore file hides files, and picking works even if it can't be read"
+    with scenarios {
+  with_project(() => {
+    write_file("home/.config/git/ignore", "*.md")
+    expect finish(start(), "\r") == (0, "project/src/main.c\n")
+
+    write_file("home/.gitconfig", "[core]\nexcludesFile = ~/.config")
+    picker = start()
+    expect finish(picker, "read\r") == (0, "project/README.md\n")
+    expect picker.terminal_output().contains("pick: can't read the ignore rules")
   })
 }
 

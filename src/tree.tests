@@ -205,3 +205,77 @@ test "a global ignore file that can't be read gets one warning, and the other ru
   expect listing.paths == ["b/c"] and listing.problems.size == 1
   expect listing.problems[0].contains(global_file)
 }
+
+fn name_global_file(config: Str, value: Str) {
+  create([(config, "[core]\nexcludesFile = {value}\n")])
+}
+
+test "core.excludesFile names the global ignore file, in place of git/ignore" {
+  create([
+    (global_file, "*.swp\n.idea/\n"),
+    ("home/.gitconfig", "[Core]\n\texcludesfile = \"~/my ignores\"\n"),
+    ("home/my ignores", "/notes.txt"),
+    ("top/.git/HEAD", ""),
+    ("top/a.swp", ""),
+    ("top/doc/notes.txt", ""),
+    ("top/notes.txt", ""),
+  ])
+  expect gather("top") == Listing { paths: ["a.swp", "doc/notes.txt"] }
+  expect gather("top/doc") == Listing { paths: ["notes.txt"] }
+}
+
+test "if the setting names a missing file, or none, there are no global rules and no warning" {
+  create([(global_file, "*.swp"), ("top/.git/HEAD", ""), ("top/a.swp", "")])
+  name_global_file("home/.gitconfig", each("~/gone", "/gone", "gone", ""))
+  expect gather("top") == Listing { paths: ["a.swp"] }
+}
+
+test "the setting in ~/.gitconfig outranks the one in git/config, which needs no home folder" {
+  create([("home/a", "a"), ("b", "b"), ("top/.git/HEAD", ""), ("top/a", ""), ("top/b", "")])
+  Env.vars["XDG_CONFIG_HOME"] = "/here/xdg"
+  name_global_file("xdg/git/config", "/here/b")
+  create([("home/.gitconfig", "[user]\nname = Ada")])
+  expect gather("top") == Listing { paths: ["a"] }
+
+  name_global_file("home/.gitconfig", "~/a")
+  expect gather("top") == Listing { paths: ["b"] }
+
+  _ = Env.vars.swap_remove("HOME")
+  expect gather("top") == Listing { paths: ["a"] }
+}
+
+test "a relative setting starts at each repository's top" {
+  name_global_file("home/.gitconfig", "rules")
+  create([("top/.git/HEAD", ""), ("top/rules", "a"), ("top/src/a", ""), ("top/src/b", "")])
+  create([("top/lib/.git", ""), ("top/lib/rules", "b"), ("top/lib/a", ""), ("top/lib/b", "")])
+  expect gather("top") == Listing { paths: ["lib/a", "lib/rules", "rules", "src/b"] }
+  expect gather("top/src") == Listing { paths: ["b"] }
+}
+
+test "includes and a repository's own settings aren't followed" {
+  create([("home/.gitconfig", "[include]\npath = ~/more"), ("home/rules", "a"), ("top/a", "")])
+  name_global_file("home/more", "~/rules")
+  name_global_file("top/.git/config", "~/rules")
+  expect gather("top") == Listing { paths: ["a"] }
+}
+
+test "settings that can't be read or understood get a warning, and are passed over" {
+  create([(global_file, "a"), ("top/.git/HEAD", ""), ("top/a", ""), ("top/b", "")])
+  config = each("home/.gitconfig", "home/.config/git/config")
+  if each(true, false) {
+    make_unreadable(config, each(Obstacle.all))
+  } else {
+    name_global_file(config, "\"unclosed")
+  }
+
+  listing = gather("top")
+  expect listing.paths == ["b"] and listing.problems.size == 1
+  expect listing.problems[0].contains(config)
+}
+
+test "another user's home folder isn't looked up, and that gets a warning" {
+  create([(global_file, "a"), ("top/.git/HEAD", ""), ("top/a", "")])
+  name_global_file("home/.gitconfig", "~ada/rules")
+  listing = gather("top")
+  expect listing.paths == ["a"] and listing.problems.size == 1
+}
