@@ -279,3 +279,10 @@ test "another user's home folder isn't looked up, and that gets a warning" {
   listing = gather("top")
   expect listing.paths == ["a"] and listing.problems.size == 1
 }
+
+test "below a folder that can't be listed, a rule doesn't hide a file that it isn't about" {
+  create([("top/.git/HEAD", ""), ("top/.gitignore", "/a/x"), ("top/a/b/x", "")])
+  file_details.chmod("top/a", 0o111)
+  listing = gather("top/a/b")
+  expect listing.paths == ["x"] and listing.problems.size == 1
+}
