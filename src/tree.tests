@@ -286,3 +286,18 @@ test "below a folder that can't be listed, a rule doesn't hide a file that it is
   listing = gather("top/a/b")
   expect listing.paths == ["x"] and listing.problems.size == 1
 }
+
+test "whichever folder above can't be listed, a rule from the top hides just the file it names" {
+  folders = ["", "/a", "/a/b", "/a/b/c"]
+  (locked, ruled) = (each(0..3), each(0..4))
+  rules = if locked == 0 {
+    global_file
+  } else {
+    each(global_file, "top/.git/info/exclude", "top/.gitignore")
+  }
+
+  create([("top/.git/HEAD", ""), (rules, "{folders[ruled]}/x"), ("top/a/b/c/x", "")])
+  file_details.chmod(system.any_path("top{folders[locked]}"), 0o111)
+  listing = gather("top/a/b/c")
+  expect listing.paths.has("x") == (ruled != 3) and listing.problems.size == 1
+}
