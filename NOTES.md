@@ -22,7 +22,7 @@
 - Any `.git` makes a repository, even an empty one. If a repository above the folder is another user's, its rules above the folder are left out, with a warning. The global rules aren't that user's, so they still count.
 - If the folder that's asked for is itself ignored, the rules above it don't apply, and that includes the global ones.
 - A link is listed, but never followed, and its preview names its target. Folders, pipes and devices aren't listed.
-- A folder or an ignore file that can't be read is reported on standard error, and the rest is listed.
+- A folder or an ignore file that can't be read is reported on standard error, and the rest is listed. If that's a folder above the one that's asked for, the ignore files from there down to that one are left out.
 - A small letter finds its capital too, and a capital only itself.
 - A space in the query is a letter like any other, and accents count: "e" doesn't find "é". An "e" with a separate accent is the same letter as "é", in a name or in the query.
 - Backspace takes back the last key typed, even an accent or a vowel sign. After a paste, another edit or a move within the query, it deletes a letter together with its accents.

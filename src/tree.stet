@@ -9,6 +9,8 @@ import ./git_folder
 import ./global_ignore
 import ./ignores { Ignores, Layer }
 
+const above_warning = "can't read the ignore rules of the folders above"
+
 pub data Listing {
   // Each is relative to the folder. They're in order of their names, a folder at a time.
   paths: List<Text> = [],
@@ -63,25 +65,55 @@ fn open_subfolder(entry: file_trees.WalkEntry) -> io.Folder? {
 // its paths have in that repository.
 fn rules_from_above(top: Path, global_file: Str?, edit problems: List<Text>) -> (Ignores, Text) {
   var ignores = Ignores.new(), prefix = ""
-  {
-    found = file_details.find_upward(top, [".git"]) else return (ignores, prefix)
-    if found.subfolder.is_empty() { return (ignores, prefix) }
+  repository = find_repository(top, edit problems) else return (ignores, prefix)
+  if repository.subfolder.is_empty() { return (ignores, prefix) }
 
-    root = io.real_path(found.folder)
-    var folder = io.Folder.open_to_read(found.folder)
-    for name in found.subfolder.split('/') {
-      ignores.enter(read_layer(folder, "{root}/{prefix}", prefix, global_file, edit problems))
+  root = repository.root
+  var folder = take repository.folder
 
-      // Someone who asks for an ignored folder wants to see what's in it.
-      if ignores.skips(prefix + name, is_folder: true) { ignores = Ignores.new() }
-      prefix.add("{name}/")
-      folder = folder.subfolder(name)
+  // This goes on past a folder that can't be opened, since the rules so far need the whole prefix.
+  for name in repository.subfolder.split('/') {
+    if folder is some(open) {
+      ignores.enter(read_layer(open, "{root}/{prefix}", prefix, global_file, edit problems))
+      folder = open_above(edit problems, () => open.subfolder(name))
+    } else if prefix.is_empty() {
+      rules = glob.parse_gitignore(read_global_rules(root, global_file, edit problems))
+      ignores.enter(Layer { prefix, rules, is_repository: true })
     }
-  } catch e {
-    problems.push("can't read the ignore rules of the folders above: {e}")
+
+    // Someone who asks for an ignored folder wants to see what's in it.
+    if ignores.skips(prefix + name, is_folder: true) { ignores = Ignores.new() }
+    prefix.add("{name}/")
   }
 
   (ignores, prefix)
+}
+
+type Repository {
+  // The absolute path of its top.
+  root: Text,
+  // The way down from there to the folder that's listed.
+  subfolder: Text,
+  // Its top, if its own rules can be read.
+  folder: io.Folder?,
+}
+
+fn find_repository(top: Path, edit problems: List<Text>) -> Repository? {
+  {
+    found = try file_details.find_upward(top, [".git"])
+    folder = open_above(edit problems, () => io.Folder.open_to_read(found.folder))
+    some(Repository { root: io.real_path(found.folder), subfolder: found.subfolder, folder })
+  } catch e {
+    problems.push("{above_warning}: {e}")
+    none
+  }
+}
+
+fn open_above(edit problems: List<Text>, open: fn() -> io.Folder fails io.Error) -> io.Folder? {
+  some(open()) catch e {
+    problems.push("{above_warning}: {e}")
+    none
+  }
 }
 
 // `location` is the folder's absolute path.
