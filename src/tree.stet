@@ -24,7 +24,7 @@ pub fn gather(top: Path) -> Listing {
   location = io.real_path(top)
   var listing = Listing {}
   global_file = global_ignore.find(edit listing.problems)
-  var (ignores, top_prefix) = rules_from_above(top, global_file, edit listing.problems)
+  var (ignores, top_prefix) = rules_from_above(top, location, global_file, edit listing.problems)
   ignores.enter(read_layer(folder, location, top_prefix, global_file, edit listing.problems))
 
   file_trees.walk_in(folder, entry => {
@@ -62,10 +62,15 @@ fn open_subfolder(entry: file_trees.WalkEntry) -> io.Folder? {
 }
 
 // If `top` is inside a repository, returns the rules of the folders above it, and the prefix that
-// its paths have in that repository.
-fn rules_from_above(top: Path, global_file: Str?, edit problems: List<Text>) -> (Ignores, Text) {
+// its paths have in that repository. `location` is its absolute path.
+fn rules_from_above(
+  top: Path,
+  location: Str,
+  global_file: Str?,
+  edit problems: List<Text>,
+) -> (Ignores, Text) {
   var ignores = Ignores.new(), prefix = ""
-  repository = find_repository(top, edit problems) else return (ignores, prefix)
+  repository = find_repository(top, location, edit problems) else return (ignores, prefix)
   if repository.subfolder.is_empty() { return (ignores, prefix) }
 
   root = repository.root
@@ -98,14 +103,18 @@ type Repository {
   folder: io.Folder?,
 }
 
-fn find_repository(top: Path, edit problems: List<Text>) -> Repository? {
+fn find_repository(top: Path, location: Str, edit problems: List<Text>) -> Repository? {
   {
     found = try file_details.find_upward(top, [".git"])
     folder = open_above(edit problems, () => io.Folder.open_to_read(found.folder))
     some(Repository { root: io.real_path(found.folder), subfolder: found.subfolder, folder })
   } catch e {
     problems.push("{above_warning}: {e}")
-    none
+    file_details.UntrustedOwner(dot_git) = e else return none
+
+    // Another user's rules are left out, but the global ones are this user's own.
+    root = dot_git.path.trim_suffix("/.git")
+    Repository { root, subfolder: location.trim_prefix(root).trim_prefix("/"), folder: none }
   }
 }
 

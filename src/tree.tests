@@ -301,3 +301,19 @@ test "whichever folder above can't be listed, a rule from the top hides just the
   listing = gather("top/a/b/c")
   expect listing.paths.has("x") == (ruled != 3) and listing.problems.size == 1
 }
+
+test "another user's rules above the folder are left out, but the global ones count" {
+  create([(global_file, "/src/a\nbuild/"), ("top/.git/info/exclude", "b"), ("top/.gitignore", "c")])
+  create([("top/src/a", ""), ("top/src/b", ""), ("top/src/c", ""), ("top/src/build/build/d", "")])
+  file_details.chown("top/.git", 1000, 1000)
+  listing = gather("top/src")
+  expect listing.paths == ["b", "c"] and listing.problems.size == 1
+  expect gather("top/src/build").paths == ["build/d"]
+  expect gather("top").paths == [".gitignore"]
+}
+
+test "any .git makes a repository, even an empty one" {
+  create([(global_file, "a"), ("top/.gitignore", "b"), ("top/in/a", ""), ("top/in/b", "")])
+  io.make_folders("top/in/.git")
+  expect gather("top") == Listing { paths: [".gitignore", "in/b"] }
+}
