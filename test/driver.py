@@ -13,7 +13,7 @@ TIME_LIMIT = 60
 
 
 class Picker:
-    def __init__(self, *arguments):
+    def __init__(self, *arguments, **variables):
         self.terminal, device = os.openpty()
         fcntl.ioctl(device, termios.TIOCSWINSZ, struct.pack("HHHH", 24, 100, 0, 0))
         self.output = tempfile.TemporaryFile()
@@ -23,7 +23,7 @@ class Picker:
             stdin=device,
             stdout=self.output,
             stderr=device,
-            env={"TERM": "xterm", "XDG_STATE_HOME": os.path.abspath("state")},
+            env={"TERM": "xterm", "XDG_STATE_HOME": os.path.abspath("state"), **variables},
             start_new_session=True,
             preexec_fn=lambda: fcntl.ioctl(0, termios.TIOCSCTTY, 0),
         )
@@ -61,8 +61,8 @@ class Picker:
         return code, self.output.read()
 
 
-def start(*arguments):
-    picker = Picker(*arguments)
+def start(*arguments, **variables):
+    picker = Picker(*arguments, **variables)
     picker.wait_for("cancel")
     return picker
 

@@ -22,9 +22,9 @@ if not shutil.which("git"):
     sys.exit()
 
 
-def git(folder, *arguments):
+def git(folder, *arguments, **variables):
     # The user's own settings and ignore file are left out.
-    env = {"PATH": os.environ["PATH"], "GIT_CONFIG_NOSYSTEM": "1"}
+    env = {"PATH": os.environ["PATH"], "GIT_CONFIG_NOSYSTEM": "1", **variables}
     return subprocess.run(["git", *arguments], cwd=folder, env=env, check=True, capture_output=True).stdout
 
 
@@ -36,16 +36,23 @@ def fill(rng, folder, depth):
         fill(rng, folder + b"/" + name, depth + 1)
 
 
-def compare(folder):
-    names = git(folder, "ls-files", "--others", "--exclude-standard", "-z").split(b"\0")[:-1]
+def compare(folder, **variables):
+    names = git(folder, "ls-files", "--others", "--exclude-standard", "-z", **variables).split(b"\0")[:-1]
     # Git lists nothing in an ignored folder, where the picker shows what it was asked for.
     if not names:
         return
-    picker = start("-0", folder)
+    picker = start("-0", folder, **variables)
     picker.wait_for(f" {len(names)}/{len(names)}")
     code, printed = picker.finish("\t" * len(names) + "\r")
     expected = sorted(folder + b"/" + name for name in names)
     assert (code, sorted(printed.split(b"\0")[:-1])) == (0, expected), (folder, printed, expected)
+
+
+def compare_each_folder(top, **variables):
+    compare(top, **variables)
+    for name in FOLDERS:
+        if os.path.isdir(top + b"/" + name):
+            compare(top + b"/" + name, **variables)
 
 
 def plain(top):
@@ -85,7 +92,45 @@ for seed, (make_repository, link) in enumerate(3 * list(product([plain, worktree
     if link:
         paths = {"git": top + b"/.git", "info": os.path.dirname(exclude), "exclude": exclude, "gitignore": top + b"/.gitignore"}
         replace_with_link(top, paths[link])
-    compare(top)
-    for name in FOLDERS:
-        if os.path.isdir(top + b"/" + name):
-            compare(top + b"/" + name)
+    compare_each_folder(top)
+
+# Pieces of a settings file. HOME stands for the home folder's path.
+SETTINGS = [
+    b"[core]\n\texcludesFile = ~/one\n",
+    b'[Core]\r\nEXCLUDESFILE="~/my #2" ; ~/one\r\n',
+    b"[core] excludesfile = HOME/caf\xe9  # ~/one\n",
+    b'[core]\nbare = false\nexcludesfile = ~/my" "\\\n"#"2\n',
+    b"[core]\nexcludesfile = relative\n",
+    b"[core]\nexcludesfile = ~/missing\n",
+    b"[core]\nexcludesfile = /dev/null\n",
+    b"[core]\nexcludesfile =\n",
+    b'[core "x"]\nexcludesfile = ~/one\n',
+    b"[core]\n# excludesfile = ~/one\n[user]\nexcludesfile = ~/one\n",
+    b'[alias]\nx = "!a \\\n[core] excludesfile = ~/one"\n',
+]
+
+for seed in range(60):
+    rng = random.Random(seed)
+    top, home = b"with_global%d" % seed, os.path.abspath(b"home%d" % seed)
+    os.mkdir(top)
+    rng.choice([plain, worktree, like_a_submodule])(top)
+    fill(rng, top, 0)
+    exclude = os.path.join(top, git(top, "rev-parse", "--git-path", "info/exclude")[:-1])
+    write(exclude, rng.choice(RULES))
+
+    files = {}
+    for number, name in enumerate([b"one", b"my #2", b"caf\xe9", b".config/git/ignore", b"xdg/git/ignore"]):
+        # Each of these also hides a file that no other does, which shows which one was read.
+        write(top + b"/only%d" % number)
+        files[name] = b"\n".join(rng.sample(RULES, 3) + [b"/only%d" % number])
+    write(top + b"/relative", b"/relative\n" + rng.choice(RULES))
+    for name in [b".gitconfig", b".config/git/config", b"xdg/git/config"]:
+        if rng.randrange(3):
+            files[name] = b"".join(rng.sample(SETTINGS, rng.randrange(3))).replace(b"HOME", home)
+    for number, (name, contents) in enumerate(files.items()):
+        write(home + b"/" + name, contents)
+        if rng.randrange(2):
+            replace_with_link(home + b"_%d" % number, home + b"/" + name)
+
+    config = rng.choice([{}, {"XDG_CONFIG_HOME": ""}, {"XDG_CONFIG_HOME": home + b"/xdg"}])
+    compare_each_folder(top, HOME=home, **config)
