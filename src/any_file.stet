@@ -20,6 +20,7 @@ pub fn read(location: Str) -> List<u8>? {
     some(:file) => io.read(path, max_bytes)
     // Naming /dev/null is the usual way to have no such file.
     none | some(:char_device) => none
+    some(:folder) => fail io.error(path, :is_folder)
     else => fail io.error(path, :not_file)
   }
 }

@@ -24,5 +24,5 @@ fn read_line(path: Str) -> Text? {
 
 // Returns none unless it's an ordinary file. An unpacked archive could name a pipe or a device.
 fn read_file(location: Str) -> List<u8>? {
-  any_file.read(location) catch io.Error { reason: :not_file, .. } { none }
+  any_file.read(location) catch io.Error { reason: :is_folder | :not_file, .. } { none }
 }

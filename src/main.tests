@@ -170,6 +170,7 @@ test "the global ignore file hides files, and picking works even if it can't be 
     picker = start()
     expect finish(picker, "read\r") == (0, "project/README.md\n")
     expect picker.terminal_output().contains("pick: can't read the ignore rules")
+    expect not picker.terminal_output().contains("pipe")
   })
 }
 
