@@ -361,7 +361,8 @@ fn expect_path_in_sight(frame: tui.Frame, path: Str) {
   // The cursor's row is that file's. It's cut short only if it fills the list.
   row = ui.highlighted_text(frame)
   letters = row.lines().map(line => line.trim().trim_prefix("↳ ")).join("")
-  expect letters.ends_with(path.last_bytes(3)) or row.lines().size == frame.rows - 4 - lines.size
+  name = path.cut_last('/').1 else path
+  expect letters.ends_with(name) or row.lines().size == frame.rows - 4 - lines.size
   expect not row.is_blank()
 }
 
@@ -389,6 +390,10 @@ test "however the cursor moves, on any screen, the path below the list is what E
   moves: Moves,
 ) {
   expect_to_see_each_pick(files, size, moves)
+}
+
+test "so it is when a row has room for its name, but not for the slash before it" {
+  expect_to_see_each_pick([(Name([:accent]), Repeats(2))], (20, 7), [:press(:letter(:accent))])
 }
 
 test "so it is as the cursor passes short and long paths, which change the list's height" {
