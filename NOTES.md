@@ -1,15 +1,16 @@
 # Notes
 
 ## Rules that must always hold
-1. Every path that I'm shown contains the letters that I typed, in order, and no file that contains them is left out.
+1. Every path that I'm shown contains the letters that I typed, in order, and no file that contains them is left out unless it fails a filter. The letters are the query's plain words, joined in the order typed.
 2. The letters that light up are the ones that earned the path its score.
-3. When I delete a character, I get back exactly the list that I had before I typed it.
-4. A file that I marked stays marked until I unmark it, even while the filter hides it.
+3. When I delete a character, I get back exactly the list that I had before I typed it, even if it was a space, a sign or a backslash.
+4. A file that I marked stays marked until I unmark it, even while the letters or the filters hide it.
 5. What's printed is exactly what I chose, and nothing is printed if I cancel.
 6. Having chosen a file recently never pushes it down the list, and one run never wipes out another's choices.
 7. Shortening a row never drops a lit letter, nor any of a file name that fits a row by itself.
 8. The path that's shown below the list is always the one under the cursor, and is what Enter picks when nothing is marked.
 9. In a repository, my global ignore file hides what it hides from git, within the limits below.
+10. Filters only take paths away. My list is exactly the list for my letters alone, less the paths that fail a filter, in the same order and with the same letters lit.
 
 ## Other rules
 - The files are gathered once, before the screen appears. Keys that are typed meanwhile count.
@@ -23,11 +24,19 @@
 - If the folder that's asked for is itself ignored, the rules above it don't apply, and that includes the global ones.
 - A link is listed, but never followed, and its preview names its target. Folders, pipes and devices aren't listed.
 - A folder or an ignore file that can't be read is reported on standard error, and the rest is listed. If that's a folder above the one that's asked for, the ignore files from there down to that one are left out.
-- A small letter finds its capital too, and a capital only itself.
-- A space in the query is a letter like any other, and accents count: "e" doesn't find "é". An "e" with a separate accent is the same letter as "é", in a name or in the query.
+- Spaces part the query into words, and aren't looked for. Other blanks, such as a no-break space, are ordinary.
+- A word's signs are a first `!`, then one `'` or `^`, and a last `$`. Any of them makes it a filter, and the rest is its text. Elsewhere they're ordinary, so `^a|^b` looks for a start of `a` or of `^b`. `'a$` is the same as `a$`.
+- A filter looks for its text, unbroken, in the path relative to the folder: at its start with `^`, at its end with `$`, and otherwise anywhere. `|` parts a filter's choices, and the signs apply to each. With `!`, a path passes only if none of the choices is found. A path has to pass every filter.
+- An empty choice counts for nothing, and so does a filter with no text left.
+- A backslash makes the next character ordinary. One at the query's end counts for nothing, so `a$\` is still `a$`.
+- In the letters and in filters, a small letter finds its capital too, and a capital only itself.
+- Accents count in both: "e" doesn't find "é". An "e" with a separate accent is the same letter as "é", in a name or in the query.
+- On the query line, filters have a color of their own, even those that have no text yet. An empty line shows the signs as its hint.
+- The count at the top is of the paths that are listed, out of all that were gathered. An empty list says `No path passes the filters` if some path has the letters, and otherwise `No path has those letters`, or `No files here` if none were gathered.
+- `-q` or `--query` starts as if its value had been pasted, and the screen opens however many paths match. The value is the next argument, even one that starts with a dash. Without one, it's a usage error.
 - Backspace takes back the last key typed, even an accent or a vowel sign. After a paste, another edit or a move within the query, it deletes a letter together with its accents.
-- The cursor isn't part of "the previous list". It goes to the best path whenever the letters change.
-- With nothing typed, recent choices come first, from the latest back, and then the rest by name. Otherwise a tie goes to the path with fewer letters, and then follows that same order.
+- The cursor isn't part of "the previous list". It goes to the first row whenever the query's text changes.
+- With no letters, whatever the filters, recent choices come first, from the latest back, and then the rest by name. Otherwise a tie goes to the path with fewer letters, and then follows that same order.
 - "Recently" means within 30 days. A choice is worth 40 points for an hour, 30 for a day, 20 for a week and 10 for 30 days. A letter that starts a word is worth 40.
 - A word starts after a space, a punctuation mark or a symbol, where digits start or end, and at a capital that follows or comes before a small letter, as in `fileName` and `XMLParser`.
 - A file has one date, by the clock of the run that last chose it. A date in the future counts as if it were as far in the past. The history keeps choices for good, so a date stays until history.json is deleted, though it counts for nothing after 30 days.
