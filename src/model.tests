@@ -12,6 +12,7 @@ pub table Letter | char: Char | small: Char {
   wide           | '語'       | '語'
   slash          | '/'        | '/'
   space          | ' '        | ' '
+  backslash      | '\\'       | '\\'
 }
 
 pub type Key = letter(Letter) | control(Control)
@@ -80,6 +81,8 @@ pub fn ways(path: [Char], typed: [Letter], start: Int = 0) -> List<List<Int>> {
   found
 }
 
+fn is_separator(char: Char) -> Bool { "/ \\".char_list().has(char) }
+
 pub fn points(path: [Char], places: [Int]) -> Int {
   first = places.first() else return 0
   var total = first - path.size
@@ -89,7 +92,7 @@ pub fn points(path: [Char], places: [Int]) -> Int {
     is_hump = path[at] is 'A' | 'É' and (before is not 'A' | 'É' or is_before_small)
     if before == '/' {
       total += 48
-    } else if path[at] is not '/' | ' ' and (before == ' ' or is_hump) {
+    } else if not is_separator(path[at]) and (is_separator(before) or is_hump) {
       total += 40
     }
 
@@ -100,16 +103,44 @@ pub fn points(path: [Char], places: [Int]) -> Int {
   total
 }
 
+// Whether the letter at `at` follows an odd number of backslashes.
+fn is_escaped(typed: [Letter], at: Int) -> Bool {
+  at > 0 and typed[at - 1] == :backslash and not is_escaped(typed, at - 1)
+}
+
+// Splits at each `separator` that isn't escaped. The parts keep their backslashes.
+fn parts(typed: [Letter], separator: Letter) -> List<List<Letter>> {
+  for at, letter in typed {
+    if letter == separator and not is_escaped(typed, at) {
+      return [copy typed[..at]] + parts(typed[at + 1..], separator)
+    }
+  }
+
+  [copy typed]
+}
+
+fn unescaped(typed: [Letter]) -> List<Letter> {
+  match typed {
+    [] | [:backslash] => []
+    [:backslash, letter, ..] => [letter] + unescaped(typed[2..])
+    [letter, ..] => [letter] + unescaped(typed[1..])
+  }
+}
+
+pub fn Model.letters(self) -> List<Letter> {
+  parts(@typed, :space).flat_map(word => unescaped(word))
+}
+
 pub fn Model.best(self, path: Str) -> Int? {
   letters = path.char_list()
-  ways(letters, @typed).map(way => points(letters, way)).max()
+  ways(letters, @letters()).map(way => points(letters, way)).max()
 }
 
 pub fn Model.rows(self) -> List<Text> {
   var keyed = List<(Int, Int, Int, Text)>()
   for position, file in @files {
     score = @best(file.path) else continue
-    length = if @typed.is_empty() { 0 } else { file.path.char_count() }
+    length = if @letters().is_empty() { 0 } else { file.path.char_count() }
     keyed.push((-(score + file.boost), length, position, file.path))
   }
 

@@ -1,11 +1,14 @@
 // The picker's state, and what the user can do to it. It knows nothing of the screen or the disk.
 import ./matching
+import ./query_syntax { Query }
 import ./ranking { File, Hit, rank }
 import ./scoring { letters_of }
 
 pub type Picker {
   pub readonly files: List<File>,
+  // As it was typed.
   pub readonly query: Text,
+  pub readonly parsed: Query,
   // One for each row of the list.
   pub readonly hits: List<Hit>,
   pub readonly cursor: Size,
@@ -13,12 +16,13 @@ pub type Picker {
   pub readonly marks: List<Size>,
 }
   // The list depends on nothing but the files and the query, and the files never change.
-  claim @hits == rank(@files, @query)
+  claim @parsed == query_syntax.parse(@query)
+  claim @hits == rank(@files, @parsed.letters)
   claim every method { @files == old @files }
-  claim every hit in @hits { ranking.is_hit(@files, @query, hit) }
+  claim every hit in @hits { ranking.is_hit(@files, @parsed.letters, hit) }
   claim every position, file in @files {
     @hits.any(hit => hit.file == position)
-      == (matching.best_score(letters_of(file.path), letters_of(@query)) is not none)
+      == (matching.best_score(letters_of(file.path), letters_of(@parsed.letters)) is not none)
   }
 
   claim @cursor < @hits.size or @cursor == 0
@@ -28,8 +32,9 @@ pub fn Picker.new(take files: List<File>) -> Picker {
   claim result.files == files and result.query == "" and result.marks.is_empty()
   claim result.cursor == 0
 
-  hits = rank(files, "")
-  Picker { files, query: "", hits, cursor: 0, marks: [] }
+  parsed = query_syntax.parse("")
+  hits = rank(files, parsed.letters)
+  Picker { files, query: "", parsed, hits, cursor: 0, marks: [] }
 }
 
 // The list is always worked out afresh, so it can't depend on how the query was reached.
@@ -39,7 +44,8 @@ pub fn Picker.set_query(edit self, query: Str) {
 
   if query == @query { return }
   @query = query
-  @hits = rank(@files, query)
+  @parsed = query_syntax.parse(query)
+  @hits = rank(@files, @parsed.letters)
   @cursor = 0
 }
 
@@ -94,13 +100,13 @@ pub fn Picker.is_marked_at(self, row: Size) -> Bool {
 pub fn Picker.hidden_mark_count(self) -> Int {
   claim result == @marks.count(file => not @hits.any(hit => hit.file == file))
 
-  letters = letters_of(@query)
+  letters = letters_of(@parsed.letters)
   @marks.count(file => matching.best_score(letters_of(@files[file].path), letters) is none)
 }
 
 pub fn Picker.path_at(self, row: Size) -> Str {
   require row < @hits.size
-  claim matching.best_score(letters_of(result), letters_of(@query)) is not none
+  claim matching.best_score(letters_of(result), letters_of(@parsed.letters)) is not none
 
   @files[@hits[row].file].path
 }
@@ -109,10 +115,10 @@ pub fn Picker.path_at(self, row: Size) -> Str {
 pub fn Picker.highlights_at(self, row: Size) -> List<Size> {
   require row < @hits.size
   spec file = @files[@hits[row].file]
-  claim matching.is_placement(letters_of(file.path), letters_of(@query), result)
+  claim matching.is_placement(letters_of(file.path), letters_of(@parsed.letters), result)
   claim matching.earned(letters_of(file.path), result) + file.boost == @hits[row].points
 
-  matching.best_places(letters_of(@path_at(row)), letters_of(@query))
+  matching.best_places(letters_of(@path_at(row)), letters_of(@parsed.letters))
     else panic("every listed path has the query's letters")
 }
 

@@ -80,6 +80,33 @@ test "typing narrows the list and lights the letters, and deleting brings it bac
   expect listed(screen.press(backspace.repeat(3))) == before
 }
 
+const decoders: List<Text> = [
+  "README.md",
+  "json/decoder.py",
+  "json/decoder.pyi",
+  "json/encoder.py",
+  "tests/test_decoder.py",
+  "vendor/json/decoder.c",
+]
+
+const odd_names: List<Text> = ["!todo.txt", "my notes.txt", "mynotes.txt", "users.$id.tsx"]
+
+fn listed_for(paths: List<Text>, query: Str) -> List<Text> {
+  var screen = Screen(paths, size: (80, 12))
+  listed(screen.press(query))
+}
+
+test "words are joined in the order typed" {
+  expect listed_for(decoders, each("json dec", "jsondec"))
+    == ["vendor/[json]/[dec]oder.c", "[json]/[dec]oder.py", "[json]/[dec]oder.pyi"]
+  expect listed_for(decoders, "dec json") == ["No path has those letters"]
+}
+
+test "a space is only looked for after a backslash" {
+  expect listed_for(odd_names, "my notes") == ["[mynotes].txt", "[my] [notes].txt"]
+  expect listed_for(odd_names, `my\ notes`) == ["[my notes].txt"]
+}
+
 test "a new query puts the cursor on its best match, at the top of the screen" {
   var screen = Screen(List.filled_by(100, n => "file{n.zero_pad(2)}"))
   _ = screen.press(down.repeat(50))
@@ -127,7 +154,7 @@ test "Page Up goes back as far as Page Down went" {
 test "Ctrl-W deletes a word, and Backspace a pasted letter along with its accents" {
   var screen = Screen(["a b", "a ce\u{301}"])
   before = listed(screen.press("a "))
-  expect listed(screen.press("\x1b[200~ce\u{301}\x1b[201~")) == ["[a c\u{e9}]"]
+  expect listed(screen.press("\x1b[200~ce\u{301}\x1b[201~")) == ["[a] [c\u{e9}]"]
   expect listed(screen.press(each("\x17", backspace + backspace))) == before
 }
 
@@ -461,7 +488,7 @@ fn expect_list(frame: tui.Frame, expected: Model) {
 
   for row in rows {
     letters = row.path.char_list()
-    expect model.ways(letters, expected.typed).has(row.lit)
+    expect model.ways(letters, expected.letters()).has(row.lit)
     expect model.points(letters, row.lit) == expected.best(row.path)
     expect row.is_marked == expected.marked.has(row.path)
   }
