@@ -1,8 +1,11 @@
 // Reads what was typed on the query line.
+import ./filter { Filter }
+import ./scoring { letters_of }
 
 pub data Query {
-  // The words, joined in the order typed.
+  // The plain words, joined in the order typed.
   letters: Text = "",
+  filters: List<Filter> = [],
 }
 
 // A character after a backslash is escaped, and so is always ordinary.
@@ -11,8 +14,18 @@ type Token = bare(Char) | escaped(Char)
 data Word { tokens: List<Token> = [] }
 
 pub fn parse(text: Str) -> Query {
+  // A filter with no text would hide every path or none, so there's never one.
+  claim every filter in result.filters {
+    not filter.choices.is_empty() and every choice in filter.choices { not choice.is_empty() }
+  }
+
   var query = Query {}
-  for word in words_of(text) { query.letters.add(spelled(word.tokens)) }
+  for word in words_of(text) {
+    match word.as_filter() {
+      none => query.letters.add(spelled(word.tokens))
+      some(filter) => if not filter.choices.is_empty() { query.filters.push(filter) }
+    }
+  }
 
   query
 }
@@ -34,6 +47,23 @@ fn words_of(text: Str) -> List<Word> {
   }
 
   words + [word]
+}
+
+// Returns none for a plain word, which is one with no signs.
+fn Word.as_filter(self) -> Filter? {
+  var text = @tokens[..]
+  is_negated = text.first() is some(:bare('!'))
+  if is_negated { text = text[1..] }
+
+  at_start = text.first() is some(:bare('^'))
+  if at_start or text.first() is some(:bare('\'')) { text = text[1..] }
+
+  at_end = text.last() is some(:bare('$'))
+  if at_end { text = text[..text.size - 1] }
+
+  if text.size == @tokens.size { return none }
+  choices = text.split_where(token => token == :bare('|')).map(part => letters_of(spelled(part)))
+  Filter { choices: choices.filter(choice => not choice.is_empty()), at_start, at_end, is_negated }
 }
 
 fn spelled(tokens: [Token]) -> Text {
