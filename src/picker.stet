@@ -1,4 +1,6 @@
 // The picker's state, and what the user can do to it. It knows nothing of the screen or the disk.
+import parallel
+import ./filter { Filter, passes }
 import ./matching
 import ./query_syntax { Query }
 import ./ranking { File, Hit, rank }
@@ -9,20 +11,30 @@ pub type Picker {
   // As it was typed.
   pub readonly query: Text,
   pub readonly parsed: Query,
+  // The list for the letters alone.
+  pub readonly unfiltered: List<Hit>,
+  // Whether each file passes the filters.
+  is_passing: List<Bool>,
   // One for each row of the list.
   pub readonly hits: List<Hit>,
   pub readonly cursor: Size,
-  // Positions in `files`, and not rows, so the filter can't disturb them. The oldest is first.
+  // Positions in `files`, and not rows, so the query can't disturb them. The oldest is first.
   pub readonly marks: List<Size>,
 }
   // The list depends on nothing but the files and the query, and the files never change.
   claim @parsed == query_syntax.parse(@query)
-  claim @hits == rank(@files, @parsed.letters)
+  claim @unfiltered == rank(@files, @parsed.letters)
+  claim @is_passing.size == @files.size
+  claim every position, file in @files {
+    @is_passing[position] == passes(file.path, @parsed.filters)
+  }
+  claim @hits == @unfiltered.filter(hit => passes(@files[hit.file].path, @parsed.filters))
   claim every method { @files == old @files }
   claim every hit in @hits { ranking.is_hit(@files, @parsed.letters, hit) }
   claim every position, file in @files {
     @hits.any(hit => hit.file == position)
-      == (matching.best_score(letters_of(file.path), letters_of(@parsed.letters)) is not none)
+      == (matching.best_score(letters_of(file.path), letters_of(@parsed.letters)) is not none
+        and passes(file.path, @parsed.filters))
   }
 
   claim @cursor < @hits.size or @cursor == 0
@@ -33,19 +45,33 @@ pub fn Picker.new(take files: List<File>) -> Picker {
   claim result.cursor == 0
 
   parsed = query_syntax.parse("")
-  hits = rank(files, parsed.letters)
-  Picker { files, query: "", parsed, hits, cursor: 0, marks: [] }
+  unfiltered = rank(files, parsed.letters)
+  is_passing = check_files(files, parsed.filters)
+  hits = unfiltered.filter(hit => is_passing[hit.file])
+  Picker { files, query: "", parsed, unfiltered, is_passing, hits, cursor: 0, marks: [] }
 }
 
-// The list is always worked out afresh, so it can't depend on how the query was reached.
+fn check_files(files: [File], filters: [Filter]) -> List<Bool> {
+  claim result.size == files.size
+  claim every position, file in files { result[position] == passes(file.path, filters) }
+
+  parallel.filled_by(files.size, position => passes(files[position].path, filters))
+}
+
+// The list is never narrowed from the last one, so it can't depend on how the query was reached.
 pub fn Picker.set_query(edit self, query: Str) {
   claim @query == query and @marks == old @marks
   claim @cursor == if query == old @query { old @cursor } else { 0 }
 
   if query == @query { return }
+
+  // Most keys change only the letters or only the filters, and then go through the files just once.
+  parsed = query_syntax.parse(query)
+  if parsed.letters != @parsed.letters { @unfiltered = rank(@files, parsed.letters) }
+  if parsed.filters != @parsed.filters { @is_passing = check_files(@files, parsed.filters) }
+  @hits = @unfiltered.filter(hit => @is_passing[hit.file])
   @query = query
-  @parsed = query_syntax.parse(query)
-  @hits = rank(@files, @parsed.letters)
+  @parsed = parsed
   @cursor = 0
 }
 
@@ -96,12 +122,15 @@ pub fn Picker.is_marked_at(self, row: Size) -> Bool {
   @marks.has(@hits[row].file)
 }
 
-// Returns how many of the marked files the filter hides.
+// Returns how many of the marked files the letters or the filters hide.
 pub fn Picker.hidden_mark_count(self) -> Int {
   claim result == @marks.count(file => not @hits.any(hit => hit.file == file))
 
   letters = letters_of(@parsed.letters)
-  @marks.count(file => matching.best_score(letters_of(@files[file].path), letters) is none)
+  @marks.count(
+    file => not @is_passing[file]
+      or matching.best_score(letters_of(@files[file].path), letters) is none
+  )
 }
 
 pub fn Picker.path_at(self, row: Size) -> Str {
@@ -141,4 +170,19 @@ pub fn Picker.selection(self) -> List<Text> {
 pub proof fn same_query_gives_same_list(earlier: Picker, later: Picker) {
   require later.files == earlier.files, later.query == earlier.query
   claim later.hits == earlier.hits
+}
+
+// Filters only take paths away. Those that stay keep their order, and light up the same letters.
+pub proof fn filters_only_take_away(plain: Picker, filtered: Picker) {
+  require filtered.files == plain.files, filtered.parsed.letters == plain.parsed.letters
+  require plain.parsed.filters.is_empty()
+  claim filtered.hits
+    == plain.hits.filter(hit => passes(plain.files[hit.file].path, filtered.parsed.filters))
+  claim every row in 0..filtered.hits.size {
+    every plain_row in 0..plain.hits.size {
+      if filtered.hits[row].file == plain.hits[plain_row].file {
+        filtered.highlights_at(row) == plain.highlights_at(plain_row)
+      }
+    }
+  }
 }

@@ -61,11 +61,17 @@ fn query_line(input: QueryInput, picker: Picker) {
   })
 }
 
-fn file_list(edit picker: Picker) {
-  if picker.hits.is_empty() {
-    message = if picker.files.is_empty() { "No files here" } else { "No path has those letters" }
-    return ui.label(message, style: theme.muted)
+fn why_empty(picker: Picker) -> Str {
+  if picker.files.is_empty() { return "No files here" }
+  if picker.unfiltered.is_empty() {
+    "No path has those letters"
+  } else {
+    "No path passes the filters"
   }
+}
+
+fn file_list(edit picker: Picker) {
+  if picker.hits.is_empty() { return ui.label(why_empty(picker), style: theme.muted) }
 
   ui.with_size((columns, _) => {
     cursor = ui.list("files", picker.hits.size, picker.cursor, takes_focus: false, row => {

@@ -107,6 +107,75 @@ test "a space is only looked for after a backslash" {
   expect listed_for(odd_names, `my\ notes`) == ["[my notes].txt"]
 }
 
+test "a filter may stand anywhere, and lights nothing" {
+  expect listed_for(decoders, each("dec 'json", "'json dec", "d 'json ec"))
+    == ["vendor/json/[dec]oder.c", "json/[dec]oder.py", "json/[dec]oder.pyi"]
+}
+
+test "filters take paths away, and a bare sign takes none" {
+  all: List<Text> = [
+    "vendor/json/[dec]oder.c", "json/[dec]oder.py", "json/[dec]oder.pyi", "tests/test_[dec]oder.py",
+  ]
+  expect listed_for(decoders, each("dec", "dec !", "dec !^", "dec $")) == all
+  expect listed_for(decoders, each("dec !test", "dec !test|")) == all[..3]
+  expect listed_for(decoders, "dec !test|vendor") == all[1..3]
+  expect listed_for(decoders, "dec !test|vendor .py$") == all[1..2]
+
+  var screen = Screen(decoders)
+  expect screen.press("dec !test|vendor").text().contains(" 2/6")
+}
+
+test "deleting a query shows each list that typing it showed, in reverse" {
+  var screen = Screen(decoders, size: (80, 12)), lists = List<List<Text>>()
+  for letter in each("dec !test|vendor .py$", `^json\/ \d e\ \\`).chars {
+    lists.push(listed(screen.press("")))
+    _ = screen.press("{letter}")
+  }
+
+  for list in reverse lists { expect listed(screen.press(backspace)) == list }
+}
+
+test "with filters but no letters, the order is that of an empty query" {
+  expect listed_for(decoders, "^json !.pyi$") == ["json/decoder.py", "json/encoder.py"]
+  expect listed_for(decoders, ".c|.md$") == ["README.md", "vendor/json/decoder.c"]
+  expect listed_for(decoders, "^readme.md$") == ["README.md"]
+}
+
+test "an empty list says whether the letters or the filters emptied it, and Enter does nothing" {
+  (paths, query, message) = each(
+    (decoders, "'JSON", "No path passes the filters"),
+    (decoders, "dec 'zzz", "No path passes the filters"),
+    (decoders, "zzz 'json", "No path has those letters"),
+    (List<Text>(), "'json", "No files here"),
+  )
+  var screen = Screen(paths)
+  expect listed(screen.press(query + "\r")) == [message] and not screen.session.has_quit()
+}
+
+test "a mark that a filter hides stays, and is counted as hidden" {
+  var screen = Screen(decoders, size: (80, 12))
+  frame = screen.press("dec\t !vendor")
+  expect listed(frame) == ["json/[dec]oder.py", "json/[dec]oder.pyi", "tests/test_[dec]oder.py"]
+  expect screen.app.picker.cursor == 0 and frame.text().contains("1 marked (1 hidden)")
+
+  _ = screen.press("\t\r")
+  expect screen.app.picker.selection() == ["vendor/json/decoder.c", "json/decoder.py"]
+}
+
+test "any change to the query puts the cursor on the first row, even if the list stays" {
+  var screen = Screen(decoders)
+  expect below_list(screen.press("dec{down}" + each(" ", `\`))) == ["vendor/json/decoder.c"]
+}
+
+test "a name that has a sign or a space in it can be found" {
+  expect listed_for(odd_names, `'y\ n`) == ["my notes.txt"]
+  expect listed_for(odd_names, `\!todo`) == ["[!todo].txt"]
+  expect listed_for(odd_names, "!todo") == odd_names[1..]
+  expect listed_for(odd_names, "$id") == ["users.[$id].tsx"]
+  expect listed_for(odd_names, `users.\$`) == ["[users.$]id.tsx"]
+  expect listed_for(odd_names, "users.$") == ["No path passes the filters"]
+}
+
 test "a new query puts the cursor on its best match, at the top of the screen" {
   var screen = Screen(List.filled_by(100, n => "file{n.zero_pad(2)}"))
   _ = screen.press(down.repeat(50))
