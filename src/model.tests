@@ -13,6 +13,11 @@ pub table Letter | char: Char | small: Char {
   slash          | '/'        | '/'
   space          | ' '        | ' '
   backslash      | '\\'       | '\\'
+  bang           | '!'        | '!'
+  quote          | '\''       | '\''
+  caret          | '^'        | '^'
+  dollar         | '$'        | '$'
+  bar            | '|'        | '|'
 }
 
 pub type Key = letter(Letter) | control(Control)
@@ -54,6 +59,16 @@ pub fn busy_keys(edit rng: random.Rng, count: Size) -> List<Key> {
   List.filled_by(count, _ => keys[rng.below(keys.size)])
 }
 
+// Returns the keys for a word or two. Most are filters, and short enough to keep some paths.
+pub fn busy_words(edit rng: random.Rng) -> List<Key> {
+  starts: List<List<Letter>> = [[], [:bang], [:quote], [:caret], [:bang, :caret]]
+  texts: List<List<Letter>> = [[:a], [:b], [:a, :bar, :b], [:backslash, :space, :bar, :capital_a]]
+  ends: List<List<Letter>> = [[:space], [:dollar, :space], [:space, :a, :space]]
+  [starts, texts, ends]
+    .flat_map(pieces => pieces[rng.below(pieces.size)])
+    .map(letter => Key.letter(letter))
+}
+
 pub fn spelled(letters: [Letter]) -> Text { letters.map(letter => "{letter.char}").join("") }
 
 pub data Entry { path: Text, boost: Int = 0 }
@@ -67,21 +82,23 @@ pub data Model {
   marked: List<Text> = [],
 }
 
+fn finds(typed: Letter, char: Char) -> Bool {
+  char == typed.char or Letter.all.any(letter => letter.char == char and letter.small == typed.char)
+}
+
 // Returns every way to find the letters in the path, from `start` on.
 pub fn ways(path: [Char], typed: [Letter], start: Int = 0) -> List<List<Int>> {
   first = typed.first() else return [[]]
   var found = List<List<Int>>()
   for at in start..path.size {
-    is_its_capital =
-      Letter.all.any(letter => letter.char == path[at] and letter.small == first.char)
-    if path[at] != first.char and not is_its_capital { continue }
+    if not finds(first, path[at]) { continue }
     for rest in ways(path, typed[1..], at + 1) { found.push([at] + rest) }
   }
 
   found
 }
 
-fn is_separator(char: Char) -> Bool { "/ \\".char_list().has(char) }
+fn is_separator(char: Char) -> Bool { `/ \!'^$|`.char_list().has(char) }
 
 pub fn points(path: [Char], places: [Int]) -> Int {
   first = places.first() else return 0
@@ -121,14 +138,51 @@ fn parts(typed: [Letter], separator: Letter) -> List<List<Letter>> {
 
 fn unescaped(typed: [Letter]) -> List<Letter> {
   match typed {
-    [] | [:backslash] => []
+    [] => []
     [:backslash, letter, ..] => [letter] + unescaped(typed[2..])
     [letter, ..] => [letter] + unescaped(typed[1..])
   }
 }
 
+// A backslash at the query's end counts for nothing.
+fn Model.words(self) -> List<List<Letter>> {
+  parts(@typed[..@typed.size - if is_escaped(@typed, @typed.size) { 1 } else { 0 }], :space)
+}
+
+// Returns a word's signs, as in "!^$", and its text. A plain word has no signs.
+fn signs_and_text(word: [Letter]) -> (Text, List<Letter>) {
+  start = match word {
+    [:bang, :quote | :caret, ..] => 2
+    [:bang | :quote | :caret, ..] => 1
+    else => 0
+  }
+
+  has_end = word.last() == Letter.dollar and not is_escaped(word, word.size - 1)
+  end = if has_end { word.size - 1 } else { word.size }
+  (spelled(word[..start]) + spelled(word[end..]), copy word[start..end])
+}
+
 pub fn Model.letters(self) -> List<Letter> {
-  parts(@typed, :space).flat_map(word => unescaped(word))
+  @words().filter(word => signs_and_text(word).0 == "").flat_map(word => unescaped(word))
+}
+
+fn fails_word(path: [Char], word: [Letter]) -> Bool {
+  (signs, text) = signs_and_text(word)
+  choices = parts(text, :bar).filter(choice => not choice.is_empty())
+  if signs == "" or choices.is_empty() { return false }
+
+  is_found = choices.flat_map(choice => ways(path, unescaped(choice))).any(way => {
+    (first, last) = (way[0], way[way.size - 1])
+    last - first == way.size - 1
+      and (first == 0 or not signs.has('^'))
+      and (last == path.size - 1 or not signs.has('$'))
+  })
+
+  is_found == signs.has('!')
+}
+
+pub fn Model.passes(self, path: Str) -> Bool {
+  not @words().any(word => fails_word(path.char_list(), word))
 }
 
 pub fn Model.best(self, path: Str) -> Int? {
@@ -140,11 +194,18 @@ pub fn Model.rows(self) -> List<Text> {
   var keyed = List<(Int, Int, Int, Text)>()
   for position, file in @files {
     score = @best(file.path) else continue
+    if not @passes(file.path) { continue }
     length = if @letters().is_empty() { 0 } else { file.path.char_count() }
     keyed.push((-(score + file.boost), length, position, file.path))
   }
 
   keyed.sorted().map(row => row.3)
+}
+
+// What the list says when it has no rows.
+pub fn Model.message(self) -> Str {
+  if @files.any(file => @best(file.path) is not none) { return "No path passes the filters" }
+  if @files.is_empty() { "No files here" } else { "No path has those letters" }
 }
 
 pub fn Model.selection(self) -> List<Text> {

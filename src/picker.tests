@@ -1,3 +1,5 @@
+import ./model { Entry, Model }
+
 const paths: List<Text> = ["a", "a/b", "a/Ba", "ab", "b/a", "b/b.a", "bAb", "é/b"]
 
 table Letter | text: Str {
@@ -64,5 +66,22 @@ test "any session keeps the rules" (steps: List<Step>) {
     expect picker.hidden_mark_count() == marked.count(path => not shown.has(path))
     expect picker.selection()
       == if marked.is_empty() { shown[cursor..].first_items(1) } else { marked[..] }
+  }
+}
+
+test "every query of four letters, signs or spaces lists what a plain picker does" {
+  keys: List<model.Letter> = [:a, :b, :space, :backslash, :bang, :quote, :caret, :dollar, :bar]
+  names: List<Text> = ["a", "ab", "ba", "bab", "A b", "!a", "'b", "^a", "a$", "a|b", `b\a`]
+  var picker = Picker.new(names.map(path => File { path }))
+  var expected = Model { files: names.map(path => Entry { path }) }
+  first = each(keys)
+  for second in keys {
+    for third in keys {
+      for fourth in keys {
+        expected.typed = [first, second, third, fourth]
+        picker.set_query(model.spelled(expected.typed))
+        expect (picker.query, picker.rows().map(row => row.0)) == (picker.query, expected.rows())
+      }
+    }
   }
 }

@@ -538,8 +538,7 @@ fn seen_rows(frame: tui.Frame) -> List<SeenRow> {
 fn expect_list(frame: tui.Frame, expected: Model) {
   paths = expected.rows()
   if paths.is_empty() {
-    expect listed(frame)
-      == [if expected.files.is_empty() { "No files here" } else { "No path has those letters" }]
+    expect listed(frame) == [expected.message()]
     expect below_list(frame) == []
     return
   }
@@ -638,14 +637,28 @@ test "after any keys, the screen shows what a plain picker would" (
   expect_screens_like_model(files, height, steps)
 }
 
-test "so it does in a long, busy session, with more rows than fit" {
-  var rng = random.new(u64(each(0..20)))
-  files = List.filled_by(
+fn busy_files(edit rng: random.Rng) -> Files {
+  List.filled_by(
     12,
     _ => (
       Name(List.filled_by(3 + rng.below(6), _ => Letter.all[rng.below(Letter.all.size)])),
       Bonus(rng.below(5)),
     ),
   )
+}
+
+test "so it does in a long, busy session, with more rows than fit" {
+  var rng = random.new(u64(each(0..20)))
+  files = busy_files(edit rng)
   expect_screens_like_model(files, 8, model.busy_keys(edit rng, 60).map(key => Step.press(key)))
+}
+
+test "so it does as filters are typed and deleted, with marks made in between" {
+  var rng = random.new(u64(each(0..20))), keys = List<Key>()
+  for _ in 0..3 {
+    keys.extend([Key.control(:tab)] + model.busy_words(edit rng))
+  }
+
+  keys.extend(List.filled(keys.size, Key.control(:backspace)))
+  expect_screens_like_model(busy_files(edit rng), 10, keys.map(key => Step.press(key)))
 }
