@@ -2,10 +2,11 @@
 //
 // In term_ui's text_input, Backspace deletes all that shares a cell, such as a consonant and its
 // vowel sign. Here it takes back one key, so that the list from before that key returns.
-import extra/tui { Editor, Event, Frame, Style }
+import unicode
+import extra/tui { Editor, Event, Frame, Run, Style }
+import ./query_syntax { Span }
 
-// Where a typed letter's bytes are in the text.
-data Span { start: Size, end: Size }
+pub const filter_style = Style { color: :yellow }
 
 pub type QueryInput {
   editor: Editor,
@@ -65,6 +66,20 @@ fn on_one_line(pasted: Str) -> Text {
 pub fn QueryInput.draw(self, edit frame: Frame) {
   cursor = tui.display_width(@editor.before_cursor)
   scrolled = max(cursor + 1 - frame.columns, 0)
-  frame.put(-scrolled, 0, @text(), Style {})
+  frame.put_row(-scrolled, 0, colored(@text()))
   frame.cursor = (cursor - scrolled, 0)
+}
+
+fn colored(text: Str) -> List<Run> {
+  var runs = List<Run>(), done: Size = 0
+  for span in query_syntax.filter_spans(text) {
+    // An accent can share a cell with the space before it, and would be lost if they were parted.
+    start = unicode.grapheme_start(text, span.start)
+    end = unicode.grapheme_start(text, span.end)
+    runs.push(Run { text: text[done..start] })
+    runs.push(Run { text: text[start..end], style: filter_style })
+    done = end
+  }
+
+  runs + [Run { text: text[done..] }]
 }

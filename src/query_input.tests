@@ -43,3 +43,10 @@ test "a long query is scrolled to the cursor" {
   expect ours(query) == (query, query[11..], (19, 0))
   expect ours(query + "\x01") == (query, query[..20], (0, 0))
 }
+
+test "coloring the filters moves no letter" {
+  pasted =
+    each("a !b\tc ^d\te", "a \u{301}b$ c", "a \u{93e}b$ c", "!a\u{600} b", "!語 ".repeat(9) + "xy")
+  keys = "\x1b[200~{pasted}\x1b[201~"
+  expect ours(keys) == standard(keys)
+}

@@ -1,4 +1,5 @@
 // Reads what was typed on the query line.
+import unicode
 import ./filter { Filter }
 import ./scoring { letters_of }
 
@@ -11,7 +12,10 @@ pub data Query {
 // A character after a backslash is escaped, and so is always ordinary.
 type Token = bare(Char) | escaped(Char)
 
-data Word { tokens: List<Token> = [] }
+// Where some bytes are in the query's text.
+pub data Span { start: Size, end: Size }
+
+data Word { tokens: List<Token>, span: Span }
 
 pub fn parse(text: Str) -> Query {
   // A filter with no text would hide every path or none, so there's never one.
@@ -30,23 +34,29 @@ pub fn parse(text: Str) -> Query {
   query
 }
 
+// Returns where the filters are, from left to right, even those that have no text yet.
+pub fn filter_spans(text: Str) -> List<Span> {
+  words_of(text).filter(word => word.as_filter() is not none).map(word => word.span)
+}
+
 // A backslash at the end has nothing to escape, so it leaves no token.
 fn words_of(text: Str) -> List<Word> {
-  var words = List<Word>(), word = Word {}, is_escaped = false
-  for char in text.chars {
+  var words = List<Word>(), tokens = List<Token>(), start: Size = 0, is_escaped = false
+  for (at, char) in unicode.char_indices(text) {
     if is_escaped {
-      word.tokens.push(:escaped(char))
+      tokens.push(:escaped(char))
       is_escaped = false
     } else if char == '\\' {
       is_escaped = true
     } else if char == ' ' {
-      words.push(replace(edit word, Word {}))
+      words.push(Word { tokens: replace(edit tokens, []), span: Span { start, end: at } })
+      start = at + 1
     } else {
-      word.tokens.push(:bare(char))
+      tokens.push(:bare(char))
     }
   }
 
-  words + [word]
+  words + [Word { tokens, span: Span { start, end: text.size } }]
 }
 
 // Returns none for a plain word, which is one with no signs.

@@ -15,6 +15,8 @@ const mark_style = Style { color: :green, bold: true }
 // Stands in the mark's place on a row's later lines, so that they aren't taken for other files.
 const continuation = Run { text: "↳ ", style: theme.muted }
 
+const hint = "letters  'has  !not  ^start  end$"
+
 const scrollbar_width = 1
 const scroll_rows = 5
 
@@ -50,7 +52,7 @@ fn query_line(input: QueryInput, picker: Picker) {
   ui.row(gap: 1, padding: (1, 0), () => {
     ui.label(">", style: theme.focus)
     ui.canvas(height: :fixed(1), (edit frame) => {
-      if picker.query == "" { frame.put(0, 0, "a few letters of a path", theme.muted) }
+      if picker.query == "" { frame.put(0, 0, hint, theme.muted) }
       input.draw(edit frame)
     })
 

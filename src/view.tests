@@ -176,6 +176,31 @@ test "a name that has a sign or a space in it can be found" {
   expect listed_for(odd_names, "users.$") == ["No path passes the filters"]
 }
 
+// Returns the query line without the count, and with what has the filters' color in brackets.
+fn query_shown(frame: tui.Frame) -> Text {
+  line = frame.runs()[0]
+    .map(run => if run.style == query_input.filter_style { "[{run.text}]" } else { run.text })
+    .join("")
+  line.trim().cut_last(' ').0.trim_prefix(">").trim()
+}
+
+test "on the query line, filters have a color of their own" {
+  (query, shown) = each(
+    ("dec !test|vendor  .py$ x", "dec [!test|vendor]  [.py$] x"),
+    (`語 'y\ 語 \!a $id ^`, `語 ['y\ 語] \!a $id [^]`),
+    ("a".repeat(50) + " !" + "b".repeat(20), "a".repeat(7) + " [!" + "b".repeat(20) + "]"),
+  )
+  var screen = Screen(decoders, size: (38, 8))
+  expect query_shown(screen.press(query)) == shown
+}
+
+test "only an empty query line shows the hint" {
+  var screen = Screen(decoders)
+  expect query_shown(screen.press("")) == "letters  'has  !not  ^start  end$"
+  expect query_shown(screen.press(" ")) == ""
+  expect query_shown(screen.press(backspace)) == "letters  'has  !not  ^start  end$"
+}
+
 test "a new query puts the cursor on its best match, at the top of the screen" {
   var screen = Screen(List.filled_by(100, n => "file{n.zero_pad(2)}"))
   _ = screen.press(down.repeat(50))
