@@ -33,7 +33,7 @@
 - Accents count in both: "e" doesn't find "é". An "e" with a separate accent is the same letter as "é", in a name or in the query.
 - On the query line, filters have a color of their own, even those that have no text yet. An empty line shows the signs as its hint.
 - The count at the top is of the paths that are listed, out of all that were gathered. An empty list says `No path passes the filters` if some path has the letters, and otherwise `No path has those letters`, or `No files here` if none were gathered.
-- `-q` or `--query` starts as if its value had been pasted, and the screen opens however many paths match. The value is the next argument, even one that starts with a dash. Without one, it's a usage error.
+- `-q` or `--query` starts as if its value had been pasted, and the screen opens however many paths match. The value is the next argument, even one that starts with a dash. Without one, it's a usage error. If it's given twice, the last one counts.
 - Backspace takes back the last key typed, even an accent or a vowel sign. After a paste, another edit or a move within the query, it deletes a letter together with its accents.
 - The cursor isn't part of "the previous list". It goes to the first row whenever the query's text changes.
 - With no letters, whatever the filters, recent choices come first, from the latest back, and then the rest by name. Otherwise a tie goes to the path with fewer letters, and then follows that same order.

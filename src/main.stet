@@ -1,4 +1,4 @@
-// pick [-0] [FOLDER]
+// pick [-0] [-q QUERY] [FOLDER]
 //
 // Shows the files below a folder on the terminal, and prints the ones that the user picks.
 import cli
@@ -19,10 +19,13 @@ import ./view { App }
 // Finds a file below FOLDER, or the working folder, from a few of its letters, and prints its path.
 data Options {
   folder: cli.File?,
-  print0: Bool,  // end each path with a NUL byte instead of a newline
+  print0: Bool,         // end each path with a NUL byte instead of a newline
+  query: cli.AnyText?,  // start as if QUERY had been pasted
 }
 
-Options is cli.Cli { folder as "FOLDER", print0 as "-0 --print0" }
+Options is cli.Cli {
+  folder as "FOLDER", print0 as "-0 --print0", query as "-q --query QUERY"
+}
 
 // How long the program has to finish after a signal such as SIGTERM.
 const time_to_stop = 5s
@@ -107,6 +110,7 @@ fn run(options: Options) -> u8 {
   top: Path = if options.folder is some(given) { given.path() } else { "." }
   folder = io.real_path(top) catch e { fail Failure { message: "{e}" } }
   var app = App { picker: new_picker(top, folder) catch e { fail Failure { message: "{e}" } } }
+  if options.query is some(query) { app.paste(query.text()) }
   run_on_screen(edit app, top) catch e { fail Failure { message: "can't use the terminal: {e}" } }
   if not app.is_accepted { return canceled_code }
 

@@ -68,6 +68,74 @@ test "marked files are printed in the order they were marked, even if hidden" wi
   })
 }
 
+const decoders: List<Text> = [
+  "README.md",
+  "json/decoder.py",
+  "json/decoder.pyi",
+  "json/encoder.py",
+  "tests/test_decoder.py",
+  "vendor/json/decoder.c",
+]
+
+fn with_decoders(scene: fn()) {
+  files: List<(Str, [u8])> = decoders.map(path => (path[..], "".bytes))
+  scenarios.run(main, autostart: false, settings: ["XDG_STATE_HOME=/state"], files: files, scene)
+}
+
+// Marks every row, to have the whole list printed.
+fn whole_list(arguments: Str, keys: Str, count: Size) -> List<Text> {
+  picker = start(arguments)
+  picker.type_text(keys)
+  expect_to_show(picker, " {count}/")
+  finish(picker, "\t".repeat(count) + "\r").1.lines().map(line => copy line)
+}
+
+test "a starting query narrows the list, and can be added to or deleted" with scenarios {
+  with_decoders(() => {
+    arguments = each("-q '!vendor '", "--query '!vendor '", "-q zzz -q '!vendor '")
+    (keys, paths) = each(("", decoders[..5]), ("\x15", decoders[..]))
+    expect whole_list(arguments, keys, paths.size) == paths
+    expect finish(start(arguments), "dec\r") == (0, "json/decoder.py\n")
+  })
+}
+
+test "filters look at the path relative to the folder" with scenarios {
+  with_decoders(() => {
+    expect whole_list(each("-q '^json' vendor", "-q '!vendor' vendor"), "", 1)
+      == ["vendor/json/decoder.c"]
+  })
+}
+
+test "the screen opens even if the starting query finds one path or none" with scenarios {
+  with_decoders(() => {
+    (query, shown) = each(("readme", " 1/6"), ("zzz", " 0/6"), ("-x", "> -x"), ("''", " 6/6"))
+    picker = start("-q {query}")
+    expect_to_show(picker, shown)
+    expect finish(picker, "\x03") == (130, "")
+  })
+}
+
+test "-q without a value is a usage error" with scenarios {
+  with_decoders(() => {
+    result = run_command(each("-q", "--query", "json -q"))
+    expect result.exit_code == 2 and result.stdout == "" and result.stderr.contains("needs a value")
+  })
+}
+
+test "with filters but no letters, a recent choice comes first" with scenarios {
+  with_decoders(() => {
+    expect finish(start(""), "encoder\r") == (0, "json/encoder.py\n")
+    _ = tasks.sleep(1m)
+    expect whole_list("", "^json !.pyi$", 2) == ["json/encoder.py", "json/decoder.py"]
+  })
+}
+
+test "a mark that a filter hides is printed" with scenarios {
+  with_decoders(() => {
+    expect finish(start(""), "dec\t !vendor\t\r") == (0, "vendor/json/decoder.c\njson/decoder.py\n")
+  })
+}
+
 test "the file under the cursor is previewed" with scenarios {
   with_project(() => {
     picker = start()
@@ -137,6 +205,7 @@ type Source =
   | git_setting
   | history
   | paste
+  | starting_query
 
 test "no outside text reaches the terminal with its control characters" with scenarios {
   source = each(Source.all)
@@ -151,7 +220,8 @@ test "no outside text reaches the terminal with its control characters" with sce
     write_file("home/.gitconfig", "[core]\nexcludesFile = ~{texts[:git_setting]}")
     write_file(history_path, "\{\"chosen_at\":\{\"{texts[:history]}\":0}}")
 
-    picker = start_command(top, has_terminal: true)
+    // The starting query is a filter that every path passes, so that there's a file to mark.
+    picker = start_command("{top} -q '!none{texts[:starting_query]} '", has_terminal: true)
     expect_to_show(picker, "cancel")
     picker.type_text("\t\x1b[200~{texts[:paste]}\x1b[201~")
     expect_to_show(picker, "1 marked")

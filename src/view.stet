@@ -163,14 +163,20 @@ fn handle_key(edit app: App, event: tui.Event) -> Bool {
       app.picker.toggle_mark()
       app.picker.move_up()
     }
-    else => {
-      if not app.input.handle(event) { return false }
-      app.picker.set_query(app.input.text())
-    }
+    else => return app.edit_query(event)
   }
 
   true
 }
+
+// Returns false for a key that isn't for editing.
+fn App.edit_query(edit self, event: tui.Event) -> Bool {
+  if not @input.handle(event) { return false }
+  @picker.set_query(@input.text())
+  true
+}
+
+pub fn App.paste(edit self, text: Str) { _ = @edit_query(:paste(text)) }
 
 fn accept(edit app: App) {
   if app.picker.selection().is_empty() { return }

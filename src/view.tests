@@ -201,6 +201,17 @@ test "only an empty query line shows the hint" {
   expect query_shown(screen.press(backspace)) == "letters  'has  !not  ^start  end$"
 }
 
+test "a starting query is taken as a paste is, and Backspace then deletes the same" {
+  query = each("", "!vendor ", "a\tb\r\nc\x01\x7f\u{9b}\n", "de\u{301}")
+  var started = Screen(decoders), pasted = Screen(decoders)
+  started.app.paste(query)
+  _ = pasted.press("\x1b[200~{query}\x1b[201~")
+  for keys in ["", backspace, "c"] {
+    expect started.press(keys).runs() == pasted.press(keys).runs()
+    expect started.app.picker.query == pasted.app.picker.query
+  }
+}
+
 test "a new query puts the cursor on its best match, at the top of the screen" {
   var screen = Screen(List.filled_by(100, n => "file{n.zero_pad(2)}"))
   _ = screen.press(down.repeat(50))
