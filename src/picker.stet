@@ -24,10 +24,17 @@ pub type Picker {
   // The list depends on nothing but the files and the query, and the files never change.
   claim @parsed == query_syntax.parse(@query)
   claim @unfiltered == rank(@files, @parsed.letters)
+  claim every position, file in @files {
+    if matching.best_score(letters_of(file.path), letters_of(@parsed.letters)) is not none {
+      any hit in @unfiltered { hit.file == position }
+    }
+  }
+
   claim @is_passing.size == @files.size
   claim every position, file in @files {
     @is_passing[position] == passes(file.path, @parsed.filters)
   }
+
   claim @hits == @unfiltered.filter(hit => passes(@files[hit.file].path, @parsed.filters))
   claim every method { @files == old @files }
   claim every hit in @hits { ranking.is_hit(@files, @parsed.letters, hit) }
