@@ -5,13 +5,13 @@ import time
 
 from driver import start, write
 
-# Each of these takes well under a second. The limit only catches work that grows too fast.
+# Each of these takes a second or two at most. The limit only catches work that grows too fast.
 SECONDS = 15
 
 
-def expect_pick(folder, keys, expected):
+def expect_pick(folder, keys, expected, *options):
     began = time.monotonic()
-    assert start(folder).finish(keys) == (0, f"{folder}/{expected}\n".encode())
+    assert start(folder, *options).finish(keys) == (0, f"{folder}/{expected}\n".encode())
     assert time.monotonic() - began < SECONDS, f"{folder} was too slow"
 
 
@@ -28,6 +28,15 @@ expect_pick("wide", "package777/h42\r", "services/group27/package777/handler_42.
 
 # The next run starts on that choice.
 expect_pick("wide", "\r", "services/group27/package777/handler_42.c")
+
+# Filters, typed a key at a time, and then a starting query about as long as an argument can be.
+expect_pick(
+    "wide",
+    "!gitignore|group1 ^services/ _7.c|_8.c$ !_7 'package777/ h\r",
+    "services/group27/package777/handler_8.c",
+)
+others = " ".join(f"!/group{group}/" for group in range(30) if group != 5) + " !" + "x" * 130_000
+expect_pick("wide", " h42\r", "services/group5/package5/handler_42.c", "-q", others)
 
 # This path is longer than the system takes in one call, so it's made a folder at a time.
 DEPTH = 900
