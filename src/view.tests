@@ -674,10 +674,13 @@ test "after any keys, the screen shows what a plain picker would" (
 }
 
 fn busy_files(edit rng: random.Rng) -> Files {
+  // The common letters come twice, or the signs would leave few names that have them.
+  common: List<Letter> = [:a, :b, :capital_a, :slash]
+  drawn = common + Letter.all
   List.filled_by(
     12,
     _ => (
-      Name(List.filled_by(3 + rng.below(6), _ => Letter.all[rng.below(Letter.all.size)])),
+      Name(List.filled_by(3 + rng.below(6), _ => drawn[rng.below(drawn.size)])),
       Bonus(rng.below(5)),
     ),
   )
