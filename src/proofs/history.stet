@@ -1,7 +1,7 @@
 // Why choosing a file never pushes it down the list.
 part of history
 
-// The paths that a run lists for a query, from the top down. Only proofs and tests call this.
+// The paths that a run lists for some letters, from the top down. Only proofs and tests call this.
 fn History.listed(self, folder: Str, paths: List<Text>, now: Moment, query: Str) -> List<Text> {
   claim every path in result { paths.has(path) and score_of(path, query) is not none }
   claim every path in paths {
