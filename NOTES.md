@@ -3,17 +3,21 @@
 ## Rules that must always hold
 1. Every path that I'm shown contains the letters that I typed, in order, and no file that contains them is left out unless it fails a filter. The letters are the query's plain words, joined in the order typed.
 2. The letters that light up are the ones that earned the path its score.
-3. When I delete a character, I get back exactly the list that I had before I typed it, even if it was a space, a sign or a backslash.
-4. A file that I marked stays marked until I unmark it, even while the letters or the filters hide it.
+3. When I delete a character, I get back exactly the list that I had before I typed it, even if it was a space, a sign or a backslash. If I pressed Ctrl-G in between, I get the shorter query's list with the ignored files as they are now.
+4. A file that I marked stays marked until I unmark it, even while the letters, the filters or Ctrl-G hide it.
 5. What's printed is exactly what I chose, and nothing is printed if I cancel.
 6. Having chosen a file recently never pushes it down the list, and one run never wipes out another's choices.
 7. Shortening a row never drops a lit letter, nor any of a file name that fits a row by itself.
 8. The path that's shown below the list is always the one under the cursor, and is what Enter picks when nothing is marked.
-9. In a repository, my global ignore file hides what it hides from git, within the limits below.
+9. In a repository, my global ignore file hides what it hides from git, within the limits below, unless I've shown the ignored files.
 10. Filters only take paths away. My list is exactly the list for my letters alone, less the paths that fail a filter, in the same order and with the same letters lit.
+11. While the ignored files are shown, my list is exactly what it would be if there were no ignore rules, with no file twice.
+12. Pressing Ctrl-G twice gives back exactly the list that I had.
 
 ## Other rules
-- The files are gathered once, before the screen appears. Keys that are typed meanwhile count.
+- The files are gathered once, before the screen appears. The ignored ones are gathered at the first Ctrl-G, and only then, while the screen waits. Keys that are typed during either count, in order.
+- Only Ctrl-G shows or hides the ignored files, and every run starts with them out. Each press keeps the query and the marks, and puts the cursor on the first row. A marked file that it hides is counted as hidden, and Enter prints it.
+- The first Ctrl-G adds every file that's there by then and wasn't listed, apart from `.git`. So a file that was made since the start comes and goes with the ignored ones, and one that was deleted stays listed. They're all ranked by the history and the time of the run's start.
 - What git's ignore rules match is skipped, and so is `.git` itself. Other hidden files are listed. Git's index isn't read, so a tracked file that a rule matches is skipped too.
 - The ignore rules are each folder's `.gitignore`, including those above the folder in its repository, a repository's `.git/info/exclude`, and the global ignore file, and they outrank each other in that order. The exclude file is found as git finds it, in a worktree or a submodule and through links, and is read if it's within 100 MiB. A `.gitignore` that's a link isn't read, as in git.
 - The global ignore file is the one that `core.excludesFile` names in `~/.gitconfig`, or else in `git/config` under `$XDG_CONFIG_HOME` (`~/.config` if that's unset or empty). Without the setting, it's `git/ignore` in that same folder. Includes, and the system's and a repository's own settings, aren't followed.
@@ -23,7 +27,7 @@
 - Any `.git` makes a repository, even an empty one. If a repository above the folder is another user's, its rules above the folder are left out, with a warning. The global rules aren't that user's, so they still count.
 - If the folder that's asked for is itself ignored, the rules above it don't apply, and that includes the global ones.
 - A link is listed, but never followed, and its preview names its target. Folders, pipes and devices aren't listed.
-- A folder or an ignore file that can't be read is reported on standard error, and the rest is listed. If that's a folder above the one that's asked for, the ignore files from there down to that one are left out.
+- A folder or an ignore file that can't be read is reported on standard error, and the rest is listed. If that's a folder above the one that's asked for, the ignore files from there down to that one are left out. What Ctrl-G can't read is reported once, after the screen has closed, unless it was reported at the start.
 - Spaces part the query into words, and aren't looked for. Other blanks, such as a no-break space, are ordinary.
 - A word's signs are a first `!`, then one `'` or `^`, and a last `$`. Any of them makes it a filter, and the rest is its text. Elsewhere they're ordinary, so `^a|^b` looks for a start of `a` or of `^b`. `'a$` is the same as `a$`.
 - A filter looks for its text, unbroken, in the path relative to the folder: at its start with `^`, at its end with `$`, and otherwise anywhere. `|` parts a filter's choices, and the signs apply to each. With `!`, a path passes only if none of the choices is found. A path has to pass every filter.
@@ -32,7 +36,7 @@
 - In the letters and in filters, a small letter finds its capital too, and a capital only itself.
 - Accents count in both: "e" doesn't find "é". An "e" with a separate accent is the same letter as "é", in a name or in the query.
 - On the query line, filters have a color of their own, even those that have no text yet. An empty line shows the signs as its hint.
-- The count at the top is of the paths that are listed, out of all that were gathered. An empty list says `No path passes the filters` if some path has the letters, and otherwise `No path has those letters`, or `No files here` if none were gathered.
+- The count at the top is of the paths that are listed, out of all that were gathered, less the ignored ones while they're out. While they're shown, it has `+ignored` before it, even if there are none. An empty list says `No path passes the filters` if some path has the letters, and otherwise `No path has those letters`, or `No files here` if the count is out of 0.
 - `-q` or `--query` starts as if its value had been pasted, and the screen opens however many paths match. The value is the next argument, even one that starts with a dash. Without one, it's a usage error. If it's given twice, the last one counts.
 - Backspace takes back the last key typed, even an accent or a vowel sign. After a paste, another edit or a move within the query, it deletes a letter together with its accents.
 - The cursor isn't part of "the previous list". It goes to the first row whenever the query's text changes.
