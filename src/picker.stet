@@ -18,8 +18,9 @@ pub type Picker {
   // One for each row of the list.
   pub readonly hits: List<Hit>,
   pub readonly cursor: Size,
-  // Positions in `files`, and not rows, so the query can't disturb them. The oldest is first.
-  pub readonly marks: List<Size>,
+  // Paths, and not rows or positions, so no change to the list can disturb them. The oldest is
+  // first.
+  pub readonly marks: List<Text>,
 }
   // The list depends on nothing but the files and the query, and the files never change.
   claim @parsed == query_syntax.parse(@query)
@@ -45,7 +46,9 @@ pub type Picker {
   }
 
   claim @cursor < @hits.size or @cursor == 0
-  claim every file in @marks { file < @files.size and @marks.count_of(file) == 1 }
+  claim every path in @marks {
+    @files.any(file => file.path == path) and @marks.count_of(path) == 1
+  }
 
 pub fn Picker.new(take files: List<File>) -> Picker {
   claim result.files == files and result.query == "" and result.marks.is_empty()
@@ -106,37 +109,37 @@ pub fn Picker.move_up(edit self) {
 // Marks the file under the cursor, or unmarks it.
 pub fn Picker.toggle_mark(edit self) {
   claim @query == old @query and @cursor == old @cursor
-  claim every file in 0..@files.size {
-    is_under_cursor = @cursor < @hits.size and @hits[@cursor].file == file
-    @marks.has(file) == ((old @marks).has(file) != is_under_cursor)
+  claim every path: Text {
+    is_under_cursor = @cursor < @hits.size and @files[@hits[@cursor].file].path == path
+    @marks.has(path) == ((old @marks).has(path) != is_under_cursor)
   }
 
   // A new mark goes last, and taking one away leaves the others in their order.
-  claim @marks == match @hits.get(@cursor) {
+  claim @marks == match @hits.get(@cursor).map(hit => @files[hit.file].path) {
     none => old @marks
-    some(hit) if (old @marks).has(hit.file) => (old @marks).filter(file => file != hit.file)
-    some(hit) => old @marks + [hit.file]
+    some(path) if (old @marks).has(path) => (old @marks).filter(marked => marked != path)
+    some(path) => old @marks + [path]
   }
 
   if @hits.is_empty() { return }
-  file = @hits[@cursor].file
-  if @marks.has(file) { @marks.retain(marked => marked != file) } else { @marks.push(file) }
+  path = @files[@hits[@cursor].file].path
+  if @marks.has(path) { @marks.retain(marked => marked != path) } else { @marks.push(path) }
 }
 
 pub fn Picker.is_marked_at(self, row: Size) -> Bool {
   require row < @hits.size
 
-  @marks.has(@hits[row].file)
+  @marks.has(@files[@hits[row].file].path)
 }
 
 // Returns how many of the marked files the letters or the filters hide.
 pub fn Picker.hidden_mark_count(self) -> Int {
-  claim result == @marks.count(file => not @hits.any(hit => hit.file == file))
+  claim result == @marks.count(path => not @hits.any(hit => @files[hit.file].path == path))
 
   letters = letters_of(@parsed.letters)
   @marks.count(
-    file => not @is_passing[file]
-      or matching.best_score(letters_of(@files[file].path), letters) is none
+    path => not passes(path, @parsed.filters)
+      or matching.best_score(letters_of(path), letters) is none
   )
 }
 
@@ -161,14 +164,14 @@ pub fn Picker.highlights_at(self, row: Size) -> List<Size> {
 // Returns the paths that Enter would print: the marked ones, or else the one under the cursor.
 pub fn Picker.selection(self) -> List<Text> {
   claim if not @marks.is_empty() {
-    result.size == @marks.size and every i, file in @marks { result[i] == @files[file].path }
+    result == @marks
   } else if not @hits.is_empty() {
     result.size == 1 and result[0] == @files[@hits[@cursor].file].path
   } else {
     result.is_empty()
   }
 
-  if not @marks.is_empty() { return @marks.map(file => @files[file].path) }
+  if not @marks.is_empty() { return @marks }
   if @hits.is_empty() { [] } else { [@path_at(@cursor)] }
 }
 
