@@ -21,9 +21,12 @@ pub fn Ignores.enter(edit self, take layer: Layer) {
   @layers.push(layer)
 }
 
+// This is skipped even when the ignored files are shown.
+pub fn is_dot_git(path: Str) -> Bool { path == ".git" or path.ends_with("/.git") }
+
 // The nearest folder that has a rule for the path decides, as in git.
 pub fn Ignores.skips(self, path: Str, is_folder: Bool) -> Bool {
-  if path == ".git" or path.ends_with("/.git") { return true }
+  if is_dot_git(path) { return true }
 
   for layer in reverse @layers {
     below = path.strip_prefix(layer.prefix) else continue

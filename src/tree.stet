@@ -1,4 +1,4 @@
-// Finds the files below a folder that git wouldn't ignore.
+// Finds the files below a folder, with or without those that git would ignore.
 import file_details
 import file_trees
 import glob
@@ -7,7 +7,7 @@ import system
 import ./any_file
 import ./git_folder
 import ./global_ignore
-import ./ignores { Ignores, Layer }
+import ./ignores { Ignores, Layer, is_dot_git }
 
 const above_warning = "can't read the ignore rules of the folders above"
 
@@ -33,11 +33,7 @@ pub fn gather(top: Path) -> Listing {
       :found(:folder) => {
         if ignores.skips(top_prefix + path, is_folder: true) { return :skip }
 
-        subfolder = (open_subfolder(entry) else return :skip) catch e {
-          listing.problems.push("can't read {path}: {e.reason}")
-          return :skip
-        }
-
+        subfolder = open_subfolder(entry, path, edit listing.problems) else return :skip
         prefix = "{top_prefix}{path}/"
         layer =
           read_layer(subfolder, "{location}/{path}", prefix, global_file, edit listing.problems)
@@ -56,9 +52,57 @@ pub fn gather(top: Path) -> Listing {
   listing
 }
 
+// Lists what `gather` would if there were no ignore rules. `listed` is what that found earlier, and
+// stays even if it has gone from the disk since.
+pub fn gather_all(top: Path, take listed: Set<Text>) -> Listing {
+  var listing = Listing {}
+  walk_without_rules(top, edit listing) catch e { listing.problems.push("can't read {e}") }
+  add_missing(edit listing.paths, listed)
+  listing
+}
+
+fn walk_without_rules(top: Path, edit listing: Listing) {
+  file_trees.walk_in(io.Folder.open_to_read(top), entry => {
+    path = system.decode_file_name(entry.relative_path)
+    match entry.event {
+      :found(_) if is_dot_git(path) => return :skip
+      // It's opened as in `gather`, so that both have the same words for one that can't be read.
+      :found(:folder) => if open_subfolder(entry, path, edit listing.problems) is none {
+        return :skip
+      }
+      :found(:file) | :found(:link) => listing.paths.push(path)
+      :failed(reason) => listing.problems.push("can't read {path}: {reason}")
+      else => {}
+    }
+
+    :enter
+  })
+}
+
+fn add_missing(edit paths: List<Text>, take listed: Set<Text>) {
+  // Nothing is lost or made up, and a path that's in both isn't added again.
+  claim every path: Text {
+    paths.count_of(path) == max((old paths).count_of(path), Int((old listed).has(path)))
+  }
+
+  for path in paths { listed.swap_remove(path) }
+  if listed.is_empty() { return }
+
+  paths.append(listed.keys())
+  paths.sort_by(path => walk_order(path))
+}
+
+// A walk goes by the bytes of each name, so a/b comes before a.c.
+fn walk_order(path: Str) -> List<u8> {
+  system.raw_name_bytes(path).map(byte => if byte == '/' { 0 } else { byte })
+}
+
 // Opening a folder by its whole path would take a step for each folder above it.
-fn open_subfolder(entry: file_trees.WalkEntry) -> io.Folder? {
-  file_details.folder_of(try file_trees.open_entry(entry))
+fn open_subfolder(entry: file_trees.WalkEntry, path: Str, edit problems: List<Text>) -> io.Folder? {
+  some(file_details.folder_of(try file_trees.open_entry(entry))) catch e {
+    problems.push("can't read {path}: {e.reason}")
+    none
+  }
 }
 
 // If `top` is inside a repository, returns the rules of the folders above it, and the prefix that

@@ -317,3 +317,68 @@ test "any .git makes a repository, even an empty one" {
   io.make_folders("top/in/.git")
   expect gather("top") == Listing { paths: [".gitignore", "in/b"] }
 }
+
+test "without the rules, all that any of them hides is listed, but no .git and nothing behind a link" {
+  create([(global_file, "*.swp"), ("top/.git/info/exclude", "*.log"), ("top/.gitignore", "build/")])
+  create([("top/src/.gitignore", "*.o"), ("top/src/a.c", ""), ("top/src/a.log", "")])
+  create([("top/src/a.o", ""), ("top/src/a.swp", ""), ("top/build/a.git", "")])
+  create([("top/build/lib/.git/HEAD", ""), ("top/build/sub/.git", ""), ("top/build/sub/b", "")])
+  file_details.make_symlink("../src", "top/build/link")
+  file_details.make_pipe("top/build/pipe", 0o600)
+
+  listed = gather("top").paths
+  expect listed == [".gitignore", "src/.gitignore", "src/a.c"]
+  expect gather_all("top", Set.of(listed)) == Listing {
+    paths: [
+      ".gitignore", "build/a.git", "build/link", "build/sub/b", "src/.gitignore", "src/a.c",
+      "src/a.log", "src/a.o", "src/a.swp",
+    ],
+  }
+}
+
+// These are ordered one way as text, and another as a walk finds them.
+const odd_paths: List<Text> = [
+  "a/b",
+  "a/b.c/d",
+  "a b",
+  "a.c",
+  "ab/c",
+  "é",
+  system.decode_file_name([0x80]),
+  "語/a",
+].map(path => "{path}.x")
+
+type Fate = listed | unlisted | deleted_since
+
+test "whatever was listed or deleted since, the files are in the order of a walk with no rules" (
+  fates: [Fate; 8],
+) {
+  var listed = Set<Text>()
+  for at, path in odd_paths {
+    create([("plain/{path}", "")])
+    if fates[at] != :deleted_since { create([("top/{path}", "")]) }
+    if fates[at] is :listed | :deleted_since { listed.add(path) }
+  }
+
+  io.make_folders("top")
+  expect gather_all("top", listed) == gather("plain")
+}
+
+test "without the rules, what can't be read is reported in the same words" {
+  create([("top/locked/a/secret", ""), ("top/open", "")])
+  if each(true, false) {
+    Fs.denied = ["top/locked"]
+  } else {
+    file_details.chmod("top/locked", each(0o000, 0o111, 0o444))
+  }
+
+  first = gather("top")
+  again = gather_all("top", Set.of(first.paths))
+  expect again.paths == ["open"] and again.problems.size == 1
+  expect first.problems.has(again.problems[0])
+}
+
+test "if the folder itself has gone, that's reported, and what was listed stays" {
+  expect gather_all("top", Set.of<Text>(["b", "a"]))
+    == Listing { paths: ["a", "b"], problems: [`can't read "top": no such file or folder`] }
+}
