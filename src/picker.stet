@@ -7,7 +7,11 @@ import ./ranking { File, Hit, rank }
 import ./scoring { letters_of }
 
 pub type Picker {
+  // With the ignored ones only while they're shown.
   pub readonly files: List<File>,
+  pub readonly shows_ignored: Bool = false,
+  // What `files` becomes when that's toggled, or none until the ignored files have been gathered.
+  pub readonly other_files: List<File>? = none,
   // As it was typed.
   pub readonly query: Text,
   pub readonly parsed: Query,
@@ -21,8 +25,10 @@ pub type Picker {
   // Paths, and not rows or positions, so no change to the list can disturb them. The oldest is
   // first.
   pub readonly marks: List<Text>,
+  // Those that aren't among `files`.
+  absent_marks: Set<Text> = Set(),
 }
-  // The list depends on nothing but the files and the query, and the files never change.
+  // The list depends on nothing but the files and the query.
   claim @parsed == query_syntax.parse(@query)
   claim @unfiltered == rank(@files, @parsed.letters)
   claim every position, file in @files {
@@ -37,7 +43,6 @@ pub type Picker {
   }
 
   claim @hits == @unfiltered.filter(hit => passes(@files[hit.file].path, @parsed.filters))
-  claim every method { @files == old @files }
   claim every hit in @hits { ranking.is_hit(@files, @parsed.letters, hit) }
   claim every position, file in @files {
     @hits.any(hit => hit.file == position)
@@ -46,13 +51,24 @@ pub type Picker {
   }
 
   claim @cursor < @hits.size or @cursor == 0
-  claim every path in @marks {
-    @files.any(file => file.path == path) and @marks.count_of(path) == 1
+  claim every path in @marks { @marks.count_of(path) == 1 }
+  claim every path: Text {
+    @absent_marks.has(path) == (@marks.has(path) and not @files.any(file => file.path == path))
+  }
+
+  // Neither set of files ever changes. They only trade places.
+  claim @other_files is not none or not @shows_ignored
+  claim every method {
+    if @shows_ignored == old @shows_ignored {
+      @files == old @files and (old @other_files is none or @other_files == old @other_files)
+    } else {
+      old @other_files == some(@files) and @other_files == some(old @files)
+    }
   }
 
 pub fn Picker.new(take files: List<File>) -> Picker {
   claim result.files == files and result.query == "" and result.marks.is_empty()
-  claim result.cursor == 0
+  claim result.cursor == 0 and not result.shows_ignored and result.other_files is none
 
   parsed = query_syntax.parse("")
   unfiltered = rank(files, parsed.letters)
@@ -70,7 +86,7 @@ fn check_files(files: [File], filters: [Filter]) -> List<Bool> {
 
 // The list is never narrowed from the last one, so it can't depend on how the query was reached.
 pub fn Picker.set_query(edit self, query: Str) {
-  claim @query == query and @marks == old @marks
+  claim @query == query and @marks == old @marks and @shows_ignored == old @shows_ignored
   claim @cursor == if query == old @query { old @cursor } else { 0 }
 
   if query == @query { return }
@@ -85,22 +101,64 @@ pub fn Picker.set_query(edit self, query: Str) {
   @cursor = 0
 }
 
+// Takes all of the files, ignored or not, for `toggle_ignored` to show.
+pub fn Picker.set_all_files(edit self, take all_files: List<File>) {
+  require @other_files is none
+  claim identical(self, Picker { ..old self, other_files: all_files })
+
+  @other_files = all_files
+}
+
+spec fn Picker.is_after_toggling(self, earlier: Picker) -> Bool {
+  @shows_ignored != earlier.shows_ignored
+    and earlier.other_files == some(@files)
+    and @other_files == some(earlier.files)
+    and @query == earlier.query
+    and @marks == earlier.marks
+    and @cursor == 0
+}
+
+// Shows the ignored files, or takes them out again.
+pub fn Picker.toggle_ignored(edit self) {
+  require @other_files is not none
+  claim @is_after_toggling(old self)
+
+  edit other = @other_files else panic("the ignored files have been gathered")
+  swap(edit @files, edit other)
+  @shows_ignored = not @shows_ignored
+  @unfiltered = rank(@files, @parsed.letters)
+  @is_passing = check_files(@files, @parsed.filters)
+  @hits = @unfiltered.filter(hit => @is_passing[hit.file])
+  @absent_marks = not_among(@files, @marks)
+  @cursor = 0
+}
+
+fn not_among(files: [File], paths: [Text]) -> Set<Text> {
+  claim every path: Text {
+    result.has(path) == (paths.has(path) and not files.any(file => file.path == path))
+  }
+
+  var absent = Set.of(paths)
+  for file in files { absent.swap_remove(file.path) }
+  absent
+}
+
 pub fn Picker.move_to(edit self, row: Size) {
-  claim @query == old @query and @marks == old @marks
+  claim @query == old @query and @marks == old @marks and @shows_ignored == old @shows_ignored
   claim @cursor == if row < @hits.size { row } else { old @cursor }
 
   if row < @hits.size { @cursor = row }
 }
 
 pub fn Picker.move_down(edit self) {
-  claim @query == old @query and @marks == old @marks
+  claim @query == old @query and @marks == old @marks and @shows_ignored == old @shows_ignored
   claim @cursor == max(min(old @cursor + 1, @hits.size - 1), 0)
 
   @move_to(@cursor + 1)
 }
 
 pub fn Picker.move_up(edit self) {
-  claim @query == old @query and @marks == old @marks
+  claim @query == old @query and @marks == old @marks and @shows_ignored == old @shows_ignored
   claim @cursor == max(old @cursor - 1, 0)
 
   if @cursor > 0 { @move_to(@cursor - 1) }
@@ -108,7 +166,7 @@ pub fn Picker.move_up(edit self) {
 
 // Marks the file under the cursor, or unmarks it.
 pub fn Picker.toggle_mark(edit self) {
-  claim @query == old @query and @cursor == old @cursor
+  claim @query == old @query and @cursor == old @cursor and @shows_ignored == old @shows_ignored
   claim every path: Text {
     is_under_cursor = @cursor < @hits.size and @files[@hits[@cursor].file].path == path
     @marks.has(path) == ((old @marks).has(path) != is_under_cursor)
@@ -132,13 +190,14 @@ pub fn Picker.is_marked_at(self, row: Size) -> Bool {
   @marks.has(@files[@hits[row].file].path)
 }
 
-// Returns how many of the marked files the letters or the filters hide.
+// Returns how many of the marked files the letters, the filters or the ignore rules hide.
 pub fn Picker.hidden_mark_count(self) -> Int {
   claim result == @marks.count(path => not @hits.any(hit => @files[hit.file].path == path))
 
   letters = letters_of(@parsed.letters)
   @marks.count(
-    path => not passes(path, @parsed.filters)
+    path => @absent_marks.has(path)
+      or not passes(path, @parsed.filters)
       or matching.best_score(letters_of(path), letters) is none
   )
 }
@@ -180,6 +239,23 @@ pub fn Picker.selection(self) -> List<Text> {
 pub proof fn same_query_gives_same_list(earlier: Picker, later: Picker) {
   require later.files == earlier.files, later.query == earlier.query
   claim later.hits == earlier.hits
+}
+
+// While the ignored files are shown, the list is that of a picker which was given them from the
+// start, and lights up the same letters.
+pub proof fn shown_as_if_never_ignored(hidden: Picker, shown: Picker, without_rules: Picker) {
+  require shown.is_after_toggling(hidden)
+  require hidden.other_files == some(without_rules.files), hidden.query == without_rules.query
+  claim shown.files == without_rules.files and shown.hits == without_rules.hits
+  claim every row in 0..shown.hits.size {
+    shown.highlights_at(row) == without_rules.highlights_at(row)
+  }
+}
+
+pub proof fn toggling_twice_gives_same_list(first: Picker, second: Picker, third: Picker) {
+  require second.is_after_toggling(first), third.is_after_toggling(second)
+  claim third.files == first.files and third.hits == first.hits and third.marks == first.marks
+  claim every row in 0..third.hits.size { third.highlights_at(row) == first.highlights_at(row) }
 }
 
 // Filters only take paths away. Those that stay keep their order, and light up the same letters.

@@ -85,3 +85,38 @@ test "every query of four letters, signs or spaces lists what a plain picker doe
     }
   }
 }
+
+test "toggling gives the list of a picker with no ignore rules, and toggling again the one before" (
+  is_ignored: [Bool; 8],
+  boosts: [u8; 8],
+) {
+  all_files = List.filled_by(paths.size, at => File { path: paths[at], boost: boosts[at] })
+  kept = List.filled_by(paths.size, at => at).filter(at => not is_ignored[at])
+  var picker = Picker.new(kept.map(at => all_files[at]))
+  var without_rules = Picker.new(all_files)
+  picker.set_all_files(all_files)
+  for query in ["", "a", "ba", "!^b", "b a$", "z"] {
+    picker.set_query(query)
+    without_rules.set_query(query)
+    before = picker.rows()
+    for rows in [without_rules.rows(), before] {
+      picker.move_down()
+      picker.toggle_ignored()
+      expect picker.rows() == rows and picker.query == query and picker.cursor == 0
+    }
+  }
+}
+
+test "marks stay on their files as the ignored ones come and go" {
+  var picker = Picker.new([File { path: "b" }])
+  picker.toggle_mark()
+  picker.set_all_files([File { path: "a" }, File { path: "b" }])
+  picker.toggle_ignored()
+  expect not picker.is_marked_at(0) and picker.is_marked_at(1)
+
+  picker.toggle_mark()
+  for hidden in [1, 0, 1] {
+    picker.toggle_ignored()
+    expect picker.hidden_mark_count() == hidden and picker.selection() == ["b", "a"]
+  }
+}
