@@ -13,6 +13,7 @@ import ./history_file
 import ./output
 import ./picker { Picker }
 import ./preview
+import ./ranking { File }
 import ./tree
 import ./view { App }
 
@@ -35,16 +36,35 @@ const canceled_code: u8 = 130
 
 type Failure { message: LogLine }
 
+// What a run began with. The ignored files go by it too, as if they had been gathered then.
+type Start {
+  top: Path,
+  // The absolute path of `top`.
+  folder: Text,
+  recent: History,
+  time: Moment,
+  reported: Set<Text>,
+}
+
 // The screen goes to the terminal even if standard output is a pipe, as in `vim "$(pick)"`.
-fn run_on_screen(edit app: App, top: Path) {
+fn run_on_screen(edit app: App, start: Start) {
+  var problems = List<Text>()
   if not Terminal.is_terminal(:input) { _ = terminal.take_over_input() }
   (_, received) = terminal.take_over_output(() => terminal.full_screen(time_to_stop, screen => {
     with ScreenIo = screen.io() {
       ui.run_without_undo(ui.Options { theme: view.theme }, (edit provider) => {
-        with ui.View = edit provider { view.show(edit app, path => preview.load(top, path)) }
+        with ui.View = edit provider {
+          view.show(
+            edit app,
+            path => preview.load(start.top, path),
+            listed => all_files(start, listed, edit problems),
+          )
+        }
       })
     }
   }))
+
+  report(problems)
 
   // This takes effect when main returns.
   if received is some(signal) { Signals.exit_with_signal(signal) }
@@ -75,17 +95,33 @@ fn print_selection(options: Options, selection: [Text]) {
   io.write_stdout(bytes) catch e { fail Failure { message: "can't print the selection: {e}" } }
 }
 
+fn report(problems: [Text]) {
+  for problem in problems { Log.line("pick: {system.unquoted_line(problem)}") }
+}
+
 // Returns the picker for the files below `top`, whose absolute path is `folder`.
-fn new_picker(top: Path, folder: Str) -> Picker {
+fn new_picker(top: Path, folder: Str) -> (Picker, Start) {
   listing = tree.gather(top)
-  for problem in listing.problems { Log.line("pick: {system.unquoted_line(problem)}") }
+  report(listing.problems)
 
   recent = history_file.load() catch e {
     Log.line("pick: can't favor recent files: {e}")
     History {}
   }
 
-  Picker.new(recent.favor(folder, listing.paths, Clock.now()))
+  start = Start { top, folder, recent, time: Clock.now(), reported: Set.of(listing.problems) }
+  (Picker.new(start.recent.favor(folder, listing.paths, start.time)), start)
+}
+
+// Returns the `listed` files and the ignored ones, and adds any new problem to `problems`.
+fn all_files(start: Start, listed: [File], edit problems: List<Text>) -> List<File> {
+  claim any tree.gather_all(_, _) returned listing {
+    is_permutation(result.map(file => file.path), listing.paths)
+  }
+
+  listing = tree.gather_all(start.top, Set.of(listed.map(file => file.path)))
+  problems.append(listing.problems.filter(problem => not start.reported.has(problem)))
+  start.recent.favor(start.folder, listing.paths, start.time)
 }
 
 fn run(options: Options) -> u8 {
@@ -109,9 +145,10 @@ fn run(options: Options) -> u8 {
 
   top: Path = if options.folder is some(given) { given.path() } else { "." }
   folder = io.real_path(top) catch e { fail Failure { message: "{e}" } }
-  var app = App { picker: new_picker(top, folder) catch e { fail Failure { message: "{e}" } } }
+  (picker, start) = new_picker(top, folder) catch e { fail Failure { message: "{e}" } }
+  var app = App { picker }
   if options.query is some(query) { app.paste(query.text()) }
-  run_on_screen(edit app, top) catch e { fail Failure { message: "can't use the terminal: {e}" } }
+  run_on_screen(edit app, start) catch e { fail Failure { message: "can't use the terminal: {e}" } }
   if not app.is_accepted { return canceled_code }
 
   selection = app.picker.selection()

@@ -4,12 +4,13 @@ import sim
 import tasks
 import extra/tui
 import server/scenarios {
-  HostProcess, becomes_true, read_file, run_command, start_command, write_file,
+  HostProcess, becomes_true, main_host, read_file, run_command, start_command, write_file,
 }
 import ./model { Entry, Model }
 
 const history_path = "home/.local/state/pick/history.json"
 const down = "\x1b[B"
+const ctrl_g = "\x07"
 
 fn with_project(scene: fn()) {
   files: [(Str, [u8])] = [
@@ -393,5 +394,134 @@ test "a choice stays on top for 30 days" with scenarios {
     expect finish(start(), "util\r").0 == 0
     _ = tasks.sleep(wait)
     expect finish(start(), "\r") == (0, "project/{first}\n")
+  })
+}
+
+const seven: List<Text> = [
+  ".env", ".gitignore", "build/main.js", "debug.log", "notes.txt", "src/main.swp", "src/main.ts",
+]
+
+const three: List<Text> = [".gitignore", "notes.txt", "src/main.ts"]
+
+// The working folder is a repository, in which each kind of rule hides some of the seven files.
+fn with_ignored_files(scene: fn()) {
+  settings = ["XDG_STATE_HOME=/state", "XDG_CONFIG_HOME=/config"]
+  scenarios.run(main, autostart: false, settings: settings, () => {
+    for path in seven { write_file(path, "<inside {path}>") }
+    write_file(".git/HEAD", "")
+    write_file(".gitignore", ".env\nbuild/\n")
+    write_file(".git/info/exclude", "*.log")
+    write_file("/config/git/ignore", "*.swp")
+    scene()
+  })
+}
+
+// Types the keys, and waits for these rows and for a top line that ends with just this count.
+fn expect_list(picker: HostProcess, keys: Str, count: Str, rows: List<Text>) {
+  picker.type_text(keys)
+  expect_to_show(picker, "  {count}")
+  text = screen(picker)
+  lines = text.lines()
+  expect lines[0].trim_end().ends_with("  {count}")
+  inside = lines.filter_map(line => line.split_text("│").get(1))
+  expect inside.filter(row => not row.is_blank()).map(row => copy row.trim()) == rows
+}
+
+test "Ctrl-G lists the ignored files among the rest, but not .git" with scenarios {
+  with_ignored_files(() => {
+    picker = start("")
+    expect_list(picker, "", "3/3", three)
+    expect_list(picker, ctrl_g, "+ignored 7/7", seven)
+    expect_list(picker, "HEAD", "+ignored 0/7", ["No path has those letters"])
+    expect finish(picker, "\x03") == (130, "")
+  })
+}
+
+test "Ctrl-G keeps the query, which finds and filters ignored files like any other" with scenarios {
+  with_ignored_files(() => {
+    picker = start("")
+    expect_list(picker, "main", "1/3", ["src/main.ts"])
+    expect_list(picker, ctrl_g, "+ignored 3/7", ["src/main.ts", "build/main.js", "src/main.swp"])
+    expect screen(picker).starts_with(" > main ")
+    expect_list(picker, " !.swp$", "+ignored 2/7", ["src/main.ts", "build/main.js"])
+    expect_list(picker, ctrl_g, "1/3", ["src/main.ts"])
+    expect finish(picker, "\x03") == (130, "")
+  })
+}
+
+test "an ignored file is previewed, printed and remembered, but the next run starts without it"
+    with scenarios {
+  with_ignored_files(() => {
+    picker = start("")
+    expect_list(picker, "env", "0/3", ["No path has those letters"])
+    expect_list(picker, ctrl_g, "+ignored 1/7", [".env"])
+    expect_to_show(picker, "<inside .env>")
+    expect finish(picker, "\r") == (0, ".env\n")
+
+    next = start("")
+    expect_list(next, "", "3/3", three)
+    expect_list(next, ctrl_g, "+ignored 7/7", seven)
+    expect finish(next, "\r") == (0, ".env\n")
+  })
+}
+
+test "a recent choice that's ignored comes first after Ctrl-G, and has the cursor" with scenarios {
+  with_ignored_files(() => {
+    expect finish(start(""), "{ctrl_g}debug\r") == (0, "debug.log\n")
+    _ = tasks.sleep(1m)
+    picker = start("")
+    expect_list(picker, "", "3/3", three)
+    expect_list(
+      picker,
+      down + down + ctrl_g,
+      "+ignored 7/7",
+      ["debug.log"] + seven.filter(path => path != "debug.log"),
+    )
+    expect finish(picker, "\r") == (0, "debug.log\n")
+  })
+}
+
+test "Ctrl-G shows what the rules above the folder hide" with scenarios {
+  with_ignored_files(() => {
+    picker = start("src")
+    expect_list(picker, "", "1/1", ["main.ts"])
+    expect_list(picker, ctrl_g, "+ignored 2/2", ["main.swp", "main.ts"])
+    expect finish(picker, "\r") == (0, "src/main.swp\n")
+  })
+}
+
+test "Ctrl-G works where every file is ignored" with scenarios {
+  with_project(() => {
+    write_file("other/.gitignore", "*")
+    write_file("other/a.txt", "")
+    picker = start("other")
+    expect_list(picker, "", "0/0", ["No files here"])
+    expect_list(picker, ctrl_g, "+ignored 2/2", [".gitignore", "a.txt"])
+    expect_list(picker, ctrl_g, "0/0", ["No files here"])
+    expect finish(picker, "\x03") == (130, "")
+  })
+}
+
+fn make_unreadable(folders: List<Text>) {
+  for folder in folders { write_file("{folder}/key", "") }
+  main_host().edit_disk(disk => { disk.denied = folders })
+}
+
+test "an ignored folder that can't be read is reported once, after the screen closes"
+    with scenarios {
+  with_ignored_files(() => {
+    make_unreadable(["build/secret"])
+    without = start("")
+    expect finish(without, "\x03").0 == 130 and not without.terminal_output().contains("pick:")
+
+    picker = start("")
+    expect_list(picker, ctrl_g.repeat(3), "+ignored 7/7", seven)
+    expect not picker.terminal_output().contains("secret")
+
+    (keys, code) = each(("\r", 0), ("\x1b", 130), ("\x03", 130), ("", 143))
+    if keys == "" { picker.signal(:term) }
+    expect finish(picker, keys).0 == code
+    expect picker.terminal_output().count("secret") == 1
+    expect screen(picker).contains("pick: can't read build/secret: access is denied")
   })
 }

@@ -5,6 +5,7 @@ import ./path_row
 import ./picker { Picker }
 import ./preview { Preview }
 import ./query_input { QueryInput }
+import ./ranking { File }
 import ./scoring
 
 // The list never has the focus, so its cursor is drawn as an inactive selection.
@@ -33,8 +34,13 @@ pub data App {
   is_accepted: Bool = false,
 }
 
-pub fn show(edit app: App, load_preview: fn(Str) -> Preview) {
-  ui.intercept_keys(event => handle_key(edit app, event))
+// `load_all_files` is given the picker's files, and returns them with the ignored ones among them.
+pub fn show(
+  edit app: App,
+  load_preview: fn(Str) -> Preview,
+  load_all_files: fn([File]) -> List<File>,
+) {
+  ui.intercept_keys(event => handle_key(edit app, event, load_all_files))
   ui.with_size((columns, rows) => {
     query_line(app.input, app.picker)
     ui.row(height: :fill, () => {
@@ -56,6 +62,7 @@ fn query_line(input: QueryInput, picker: Picker) {
       input.draw(edit frame)
     })
 
+    if picker.shows_ignored { ui.label("+ignored", style: theme.muted) }
     ui.label(
       "{picker.hits.size.with_commas()}/{picker.files.size.with_commas()}",
       style: theme.muted,
@@ -139,8 +146,9 @@ fn status_line(picker: Picker) {
       ui.label("{picker.marks.size} marked{detail}", style: mark_style)
     }
 
+    // The count of marks can push the end of this off the screen, so the least needed key is last.
     ui.label(
-      "Enter pick  Tab mark  Shift-↑↓ scroll preview  Esc cancel",
+      "Enter pick  Tab mark  Esc cancel  Ctrl-G ignored  Shift-↑↓ scroll preview",
       style: theme.muted,
       width: :fill,
     )
@@ -148,13 +156,21 @@ fn status_line(picker: Picker) {
 }
 
 // Returns false for a key that's left to the widgets.
-fn handle_key(edit app: App, event: tui.Event) -> Bool {
+fn handle_key(edit app: App, event: tui.Event, load_all_files: fn([File]) -> List<File>) -> Bool {
   match event {
     // An Enter that was typed before the screen appeared arrives as Ctrl-J.
     :key(:enter, :plain) | :key(:char('j'), :ctrl) => accept(edit app)
     :key(:escape, :plain) => ui.quit()
     :key(:char('n'), :ctrl) => app.picker.move_down()
     :key(:char('p'), :ctrl) => app.picker.move_up()
+    :key(:char('g'), :ctrl) => {
+      // Keys that are typed meanwhile wait their turn, so they act on the list that this makes.
+      if app.picker.other_files is none {
+        app.picker.set_all_files(load_all_files(app.picker.files))
+      }
+
+      app.picker.toggle_ignored()
+    }
     :key(:tab, :plain) => {
       app.picker.toggle_mark()
       app.picker.move_down()

@@ -2,7 +2,6 @@ import random
 import system
 import unicode
 import ./model { Entry, Key, Letter, Model }
-import ./ranking { File }
 
 const backspace = "\x7f"
 const scrollbar = "┃"
@@ -14,6 +13,7 @@ const page_down = "\x1b[6~"
 const up = "\x1b[A"
 const down = "\x1b[B"
 const left = "\x1b[D"
+const ctrl_g = "\x07"
 
 fn fake_preview(path: Str) -> Preview {
   Preview {
@@ -23,16 +23,28 @@ fn fake_preview(path: Str) -> Preview {
 }
 
 // The view, running with no terminal.
-type Screen { app: App, session: ui.Session }
+type Screen {
+  app: App,
+  session: ui.Session,
+  all_files: List<File>,
+  // How many times the view has asked for `all_files`.
+  load_count: Int = 0,
+}
 
-fn Screen.new(paths: List<Text>, size: (Int, Int) = (80, 8)) -> Screen {
-  picker = Picker.new(paths.map(path => File { path }))
-  Screen { app: App { picker }, session: ui.Session.new(size, theme) }
+fn Screen.new(paths: List<Text>, size: (Int, Int) = (80, 8), ignored: List<Text> = []) -> Screen {
+  all_files = paths.map(path => File { path })
+  picker = Picker.new(all_files.filter(file => not ignored.has(file.path)))
+  Screen { app: App { picker }, session: ui.Session.new(size, theme), all_files }
 }
 
 fn Screen.press(edit self, keys: Str) -> tui.Frame {
   @session.send_keys(keys)
-  @session.render((edit provider) => with ui.View = edit provider { show(edit @app, fake_preview) })
+  @session.render((edit provider) => with ui.View = edit provider {
+    show(edit @app, fake_preview, _ => {
+      @load_count += 1
+      @all_files
+    })
+  })
 }
 
 // Returns the rows inside the list's border, with the lit letters in brackets.
@@ -336,9 +348,56 @@ test "however a name's and a query's letters are spelled, the same rows and lett
   }
 }
 
+fn top_line(frame: tui.Frame) -> Text { frame.text().lines()[0].trim() }
+
+test "Ctrl-G shows and hides the ignored files, and only the first press gathers them" {
+  var screen = Screen(["a.o", "b.c", "c.o"], ignored: ["a.o", "c.o"])
+  expect listed(screen.press(".")) == ["b[.]c"] and screen.load_count == 0
+  for _ in 0..2 {
+    shown = screen.press(ctrl_g)
+    expect listed(shown) == ["a[.]o", "b[.]c", "c[.]o"]
+      and top_line(shown).ends_with(" +ignored 3/3")
+
+    hidden = screen.press(ctrl_g)
+    expect listed(hidden) == ["b[.]c"] and top_line(hidden).words().list() == [">", ".", "1/1"]
+  }
+
+  expect screen.load_count == 1
+}
+
+test "each Ctrl-G puts the cursor on the first row, even if nothing is ignored" {
+  var screen = Screen(List.filled_by(100, n => "file{n.zero_pad(2)}"))
+  for _ in 0..3 {
+    expect listed(screen.press(down.repeat(50) + ctrl_g))[0] == "file00"
+    expect screen.app.picker.selection() == ["file00"]
+  }
+}
+
+test "after Ctrl-G, Backspace still takes back one key, and leaves the ignored files as they are" {
+  var screen = Screen(["notes", "काम", "कुल"], ignored: ["कुल"])
+  expect listed(screen.press("क\u{93e}{ctrl_g}{backspace}")).size == 2
+  expect listed(screen.press("\u{93e}{ctrl_g}{backspace}")).size == 1
+  expect screen.app.picker.query == "क"
+}
+
+test "a mark that Ctrl-G hides stays, and is counted as hidden" {
+  var screen = Screen([".env", "notes"], ignored: [".env"])
+  frame = screen.press("{ctrl_g}\t{ctrl_g}")
+  expect listed(frame) == ["notes"] and frame.text().contains("1 marked (1 hidden)")
+  expect screen.app.picker.selection() == [".env"]
+  expect listed(screen.press(ctrl_g)) == ["* .env", "notes"]
+}
+
+test "the key help fits 80 columns, and keeps Esc and Ctrl-G beside a count of marks" {
+  var screen = Screen(["one"])
+  help = "Enter pick  Tab mark  Esc cancel  Ctrl-G ignored"
+  expect screen.press("").text().contains("{help}  Shift-↑↓ scroll preview")
+  expect screen.press("\tz").text().contains("1 marked (1 hidden)  {help}")
+}
+
 test "any size of screen can be drawn" {
   var screen = Screen(["a/long/path/to/a/file"], size: (each(0, 1, 5, 12), each(0, 1, 3, 5)))
-  _ = screen.press("f\t\r")
+  _ = screen.press(each("", ctrl_g) + "f\t\r")
   expect screen.app.is_accepted
 }
 
@@ -641,7 +700,12 @@ fn expect_screens_like_model(files: Files, height: Height, steps: [Step]) {
   }
 
   picker = Picker.new(expected.files.map(file => File { path: file.path, boost: u8(file.boost) }))
-  var screen = Screen { app: App { picker }, session: ui.Session.new((80, height), theme) }
+  var screen = Screen {
+    app: App { picker },
+    session: ui.Session.new((80, height), theme),
+    all_files: picker.files,
+  }
+
   expect_list(screen.press(""), expected)
   for step in steps {
     match step {
