@@ -113,13 +113,17 @@ fn new_picker(top: Path, folder: Str) -> (Picker, Start) {
   (Picker.new(start.recent.favor(folder, listing.paths, start.time)), start)
 }
 
-// Returns the `listed` files and the ignored ones, and adds any new problem to `problems`.
-fn all_files(start: Start, listed: [File], edit problems: List<Text>) -> List<File> {
-  claim any tree.gather_all(_, _) returned listing {
-    is_permutation(result.map(file => file.path), listing.paths)
+// Returns the `listed` files and the ignored ones, and adds any new problem to `problems`. Returns
+// none if a signal came first.
+fn all_files(start: Start, listed: [File], edit problems: List<Text>) -> List<File>? {
+  claim any tree.gather_all(_, _) returned gathered {
+    match (gathered, result) {
+      (some(listing), some(files)) => is_permutation(files.map(file => file.path), listing.paths)
+      else => gathered is none and result is none
+    }
   }
 
-  listing = tree.gather_all(start.top, Set.of(listed.map(file => file.path)))
+  listing = try tree.gather_all(start.top, Set.of(listed.map(file => file.path)))
   problems.append(listing.problems.filter(problem => not start.reported.has(problem)))
   start.recent.favor(start.folder, listing.paths, start.time)
 }

@@ -525,3 +525,40 @@ test "an ignored folder that can't be read is reported once, after the screen cl
     expect screen(picker).contains("pick: can't read build/secret: access is denied")
   })
 }
+
+// Presses Ctrl-G, and returns while the disk keeps it from getting any further than build/.
+fn start_gathering(next_keys: Str = "") -> HostProcess {
+  picker = start("")
+  _ = main_host().edit_disk(disk => disk.stall("build"))
+  picker.type_text(ctrl_g + next_keys)
+  _ = tasks.sleep(1s)
+  expect not screen(picker).contains("+ignored")
+  picker
+}
+
+fn resume_disk() { _ = main_host().edit_disk(disk => disk.stall(none)) }
+
+test "keys that are typed while the ignored files are gathered count" with scenarios {
+  with_ignored_files(() => {
+    (keys, ending) = each(
+      ("main{down}\r", (0, "build/main.js\n")),
+      ("\t{ctrl_g}\t\r", (0, ".env\n.gitignore\n")),
+      ("\x03", (130, "")),
+    )
+    picker = start_gathering()
+    picker.type_text(keys)
+    resume_disk()
+    expect finish(picker, "") == ending
+  })
+}
+
+test "a signal while they're gathered prints and reports nothing, even with Enter waiting"
+    with scenarios {
+  with_ignored_files(() => {
+    picker = start_gathering("\r")
+    picker.signal(:term)
+    _ = tasks.sleep(1s)
+    resume_disk()
+    expect finish(picker, "") == (143, "") and screen(picker).is_blank()
+  })
+}

@@ -4,6 +4,7 @@ import file_trees
 import glob
 import io
 import system
+import tasks
 import ./any_file
 import ./git_folder
 import ./global_ignore
@@ -53,10 +54,12 @@ pub fn gather(top: Path) -> Listing {
 }
 
 // Lists what `gather` would if there were no ignore rules. `listed` is what that found earlier, and
-// stays even if it has gone from the disk since.
-pub fn gather_all(top: Path, take listed: Set<Text>) -> Listing {
+// stays even if it has gone from the disk since. Returns none if a signal cuts it short.
+pub fn gather_all(top: Path, take listed: Set<Text>) -> Listing? {
   var listing = Listing {}
   walk_without_rules(top, edit listing) catch e { listing.problems.push("can't read {e}") }
+  if tasks.is_canceled() { return none }
+
   add_missing(edit listing.paths, listed)
   listing
 }
@@ -66,6 +69,7 @@ fn walk_without_rules(top: Path, edit listing: Listing) {
     path = system.decode_file_name(entry.relative_path)
     match entry.event {
       :found(_) if is_dot_git(path) => return :skip
+      :found(:folder) if not tasks.yield_now() => return :stop
       // It's opened as in `gather`, so that both have the same words for one that can't be read.
       :found(:folder) => if open_subfolder(entry, path, edit listing.problems) is none {
         return :skip

@@ -373,7 +373,7 @@ test "without the rules, what can't be read is reported in the same words" {
   }
 
   first = gather("top")
-  again = gather_all("top", Set.of(first.paths))
+  again = gather_all("top", Set.of(first.paths)) else panic("there's no signal")
   expect again.paths == ["open"] and again.problems.size == 1
   expect first.problems.has(again.problems[0])
 }

@@ -34,11 +34,12 @@ pub data App {
   is_accepted: Bool = false,
 }
 
-// `load_all_files` is given the picker's files, and returns them with the ignored ones among them.
+// `load_all_files` is given the picker's files, and returns them with the ignored ones among them,
+// or none if the program is being stopped.
 pub fn show(
   edit app: App,
   load_preview: fn(Str) -> Preview,
-  load_all_files: fn([File]) -> List<File>,
+  load_all_files: fn([File]) -> List<File>?,
 ) {
   ui.intercept_keys(event => handle_key(edit app, event, load_all_files))
   ui.with_size((columns, rows) => {
@@ -156,21 +157,14 @@ fn status_line(picker: Picker) {
 }
 
 // Returns false for a key that's left to the widgets.
-fn handle_key(edit app: App, event: tui.Event, load_all_files: fn([File]) -> List<File>) -> Bool {
+fn handle_key(edit app: App, event: tui.Event, load_all_files: fn([File]) -> List<File>?) -> Bool {
   match event {
     // An Enter that was typed before the screen appeared arrives as Ctrl-J.
     :key(:enter, :plain) | :key(:char('j'), :ctrl) => accept(edit app)
     :key(:escape, :plain) => ui.quit()
     :key(:char('n'), :ctrl) => app.picker.move_down()
     :key(:char('p'), :ctrl) => app.picker.move_up()
-    :key(:char('g'), :ctrl) => {
-      // Keys that are typed meanwhile wait their turn, so they act on the list that this makes.
-      if app.picker.other_files is none {
-        app.picker.set_all_files(load_all_files(app.picker.files))
-      }
-
-      app.picker.toggle_ignored()
-    }
+    :key(:char('g'), :ctrl) => toggle_ignored(edit app.picker, load_all_files)
     :key(:tab, :plain) => {
       app.picker.toggle_mark()
       app.picker.move_down()
@@ -193,6 +187,16 @@ fn App.edit_query(edit self, event: tui.Event) -> Bool {
 }
 
 pub fn App.paste(edit self, text: Str) { _ = @edit_query(:paste(text)) }
+
+// Keys that are typed while the files load wait their turn, so they act on the new list.
+fn toggle_ignored(edit picker: Picker, load_all_files: fn([File]) -> List<File>?) {
+  if picker.other_files is none {
+    all_files = load_all_files(picker.files) else return ui.quit()
+    picker.set_all_files(all_files)
+  }
+
+  picker.toggle_ignored()
+}
 
 fn accept(edit app: App) {
   if app.picker.selection().is_empty() { return }
