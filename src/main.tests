@@ -317,7 +317,11 @@ test "a choice is remembered whatever bytes its name has" with scenarios {
 }
 
 // In order of their names, a folder at a time.
-const names: List<Text> = ["A b", "a/Ab", "a/b", "a b", "ab", "b/a", "b/É語", "bAb", "é/b"]
+const names: List<Text> = [
+  "A b", "a/Ab", "a/a", "a/b", "a b", "aa/b", "ab", "b/a", "b/É語", "bAb", "bb", "é/b",
+]
+
+const ignored_names: List<Text> = ["a/a", "aa/b", "bb"]
 
 // How long after the last run one starts.
 table Pause | time: Duration {
@@ -343,12 +347,14 @@ type Visits = List<Visit> where it.size <= 3
 fn favored(ages: Map<Text, Duration>) -> List<Entry> {
   names.sorted_by(name => min(ages.get(name) else 720h, 720h)).map(path => {
     age = ages.get(path) else 720h
-    Entry { path, boost: 10 * [1h, 24h, 168h, 720h].count(limit => age < limit) }
+    boost = 10 * [1h, 24h, 168h, 720h].count(limit => age < limit)
+    Entry { path, boost, is_ignored: ignored_names.has(path) }
   })
 }
 
 fn expect_runs_like_model(visits: [Visit]) {
   for name in names { write_file("files/{name}", "") }
+  write_file("files/.git/info/exclude", "/a/a\naa/\nbb")
 
   var ages = Map<Text, Duration>()
   for visit in visits {
@@ -368,19 +374,27 @@ fn expect_runs_like_model(visits: [Visit]) {
   }
 
   // Marking every row prints the whole list, in the order that those runs have left it in.
-  expect finish(start("files"), "\t".repeat(names.size) + "\r")
-    == (0, favored(ages).map(file => "files/{file.path}\n").join(""))
+  shows_ignored = visits.any(visit => visit.keys.has(:control(:ctrl_g)))
+  rows = Model { files: favored(ages), shows_ignored }.counted()
+  expect finish(start("files"), ctrl_g.repeat(Int(shows_ignored)) + "\t".repeat(rows.size) + "\r")
+    == (0, rows.map(file => "files/{file.path}\n").join(""))
 }
 
 test "run after run, any keys print what a plain picker would" (visits: Visits) with scenarios {
   with_project(() => expect_runs_like_model(visits))
 }
 
+fn busy_visit(edit rng: random.Rng, toggles: Bool) -> Keys {
+  keys = model.busy_keys(edit rng, 8)
+  if toggles { copy model.with_toggles(edit rng, keys)[..8] } else { keys }
+}
+
 test "so do busy runs, which mark several files" with scenarios {
   var rng = random.new(u64(each(0..12)))
+  toggles = each(false, true)
   visits = List.filled_by(5, _ => Visit {
     pause: Pause.all[rng.below(Pause.all.size)],
-    keys: model.busy_keys(edit rng, 8),
+    keys: busy_visit(edit rng, toggles),
     ending: if rng.below(4) == 0 { :ctrl_c } else { :enter },
     print0: rng.below(2) == 0,
   })

@@ -25,6 +25,7 @@ pub type Key = letter(Letter) | control(Control)
 pub table Control | bytes: Str {
   backspace       | "\x7f"
   ctrl_u          | "\x15"
+  ctrl_g          | "\x07"
   left            | "\x1b[D"
   right           | "\x1b[C"
   up              | "\x1b[A"
@@ -59,6 +60,11 @@ pub fn busy_keys(edit rng: random.Rng, count: Size) -> List<Key> {
   List.filled_by(count, _ => keys[rng.below(keys.size)])
 }
 
+// Returns the keys with Ctrl-G before about one in four of them.
+pub fn with_toggles(edit rng: random.Rng, keys: [Key]) -> List<Key> {
+  keys.flat_map(key => List.filled(Int(rng.below(4) == 0), Key.control(:ctrl_g)) + [key])
+}
+
 // Returns the keys for a word or two. Most are filters, and short enough to keep some paths.
 pub fn busy_words(edit rng: random.Rng) -> List<Key> {
   starts: List<List<Letter>> = [[], [:bang], [:quote], [:caret], [:bang, :caret]]
@@ -71,10 +77,11 @@ pub fn busy_words(edit rng: random.Rng) -> List<Key> {
 
 pub fn spelled(letters: [Letter]) -> Text { letters.map(letter => "{letter.char}").join("") }
 
-pub data Entry { path: Text, boost: Int = 0 }
+pub data Entry { path: Text, boost: Int = 0, is_ignored: Bool = false }
 
 pub data Model {
   files: List<Entry>,
+  shows_ignored: Bool = false,
   typed: List<Letter> = [],
   // Where the next letter goes in `typed`.
   caret: Int = 0,
@@ -190,9 +197,13 @@ pub fn Model.best(self, path: Str) -> Int? {
   ways(letters, @letters()).map(way => points(letters, way)).max()
 }
 
+pub fn Model.counted(self) -> List<Entry> {
+  @files.filter(file => @shows_ignored or not file.is_ignored)
+}
+
 pub fn Model.rows(self) -> List<Text> {
   var keyed = List<(Int, Int, Int, Text)>()
-  for position, file in @files {
+  for position, file in @counted() {
     score = @best(file.path) else continue
     if not @passes(file.path) { continue }
     length = if @letters().is_empty() { 0 } else { file.path.char_count() }
@@ -204,8 +215,8 @@ pub fn Model.rows(self) -> List<Text> {
 
 // What the list says when it has no rows.
 pub fn Model.message(self) -> Str {
-  if @files.any(file => @best(file.path) is not none) { return "No path passes the filters" }
-  if @files.is_empty() { "No files here" } else { "No path has those letters" }
+  if @counted().any(file => @best(file.path) is not none) { return "No path passes the filters" }
+  if @counted().is_empty() { "No files here" } else { "No path has those letters" }
 }
 
 pub fn Model.selection(self) -> List<Text> {
@@ -226,6 +237,10 @@ pub fn Model.press(edit self, key: Key) {
     :control(:ctrl_u) => {
       @typed.remove_range(0, @caret)
       @caret = 0
+    }
+    :control(:ctrl_g) => {
+      @shows_ignored = not @shows_ignored
+      @cursor = 0
     }
     :control(:left) => @caret = max(@caret - 1, 0)
     :control(:right) => @caret = min(@caret + 1, @typed.size)

@@ -664,7 +664,9 @@ fn expect_top_and_bottom(frame: tui.Frame, expected: Model) {
   text = frame.text()
   lines = text.lines()
   expect lines[0].starts_with(" > {model.spelled(expected.typed)}")
-  expect lines[0].trim().ends_with(" {paths.size}/{expected.files.size}")
+  count = " {paths.size}/{expected.counted().size}"
+  expect lines[0].trim().ends_with(count)
+  expect lines[0].trim().ends_with(" +ignored{count}") == expected.shows_ignored
 
   hidden = expected.marked.count(path => not paths.has(path))
   detail = if hidden > 0 { " ({hidden} hidden)" } else { "" }
@@ -689,21 +691,29 @@ fn Screen.press_and_compare(edit self, edit expected: Model, key: Key) -> tui.Fr
   frame
 }
 
-fn expect_screens_like_model(files: Files, height: Height, steps: [Step]) {
+fn as_files(entries: [Entry]) -> List<File> {
+  entries.map(entry => File { path: entry.path, boost: u8(entry.boost) })
+}
+
+fn expect_screens_like_model(files: Files, ignored: Files, height: Height, steps: [Step]) {
   var expected = Model { files: [] }
-  for (name, bonus) in files {
+  for at, (name, bonus) in files + ignored {
     // The last letter shows where a path ends on the screen.
     path = model.spelled(name) + "z"
     if expected.files.all(file => file.path != path) {
-      expected.files.push(Entry { path, boost: bonus * 10 })
+      // The ignored files go in between the others.
+      is_ignored = at >= files.size
+      place = if is_ignored { 2 * (at - files.size) } else { at }
+      entry = Entry { path, boost: bonus * 10, is_ignored }
+      expected.files.insert(min(place, expected.files.size), entry)
     }
   }
 
-  picker = Picker.new(expected.files.map(file => File { path: file.path, boost: u8(file.boost) }))
+  picker = Picker.new(as_files(expected.counted()))
   var screen = Screen {
     app: App { picker },
     session: ui.Session.new((80, height), theme),
-    all_files: picker.files,
+    all_files: as_files(expected.files),
   }
 
   expect_list(screen.press(""), expected)
@@ -731,10 +741,11 @@ fn expect_screens_like_model(files: Files, height: Height, steps: [Step]) {
 
 test "after any keys, the screen shows what a plain picker would" (
   files: Files,
+  ignored: Files,
   height: Height,
   steps: Steps,
 ) {
-  expect_screens_like_model(files, height, steps)
+  expect_screens_like_model(files, ignored, height, steps)
 }
 
 fn busy_files(edit rng: random.Rng) -> Files {
@@ -753,7 +764,7 @@ fn busy_files(edit rng: random.Rng) -> Files {
 test "so it does in a long, busy session, with more rows than fit" {
   var rng = random.new(u64(each(0..20)))
   files = busy_files(edit rng)
-  expect_screens_like_model(files, 8, model.busy_keys(edit rng, 60).map(key => Step.press(key)))
+  expect_screens_like_model(files, [], 8, model.busy_keys(edit rng, 60).map(key => Step.press(key)))
 }
 
 test "so it does as filters are typed and deleted, with marks made in between" {
@@ -763,5 +774,13 @@ test "so it does as filters are typed and deleted, with marks made in between" {
   }
 
   keys.extend(List.filled(keys.size, Key.control(:backspace)))
-  expect_screens_like_model(busy_files(edit rng), 10, keys.map(key => Step.press(key)))
+  expect_screens_like_model(busy_files(edit rng), [], 10, keys.map(key => Step.press(key)))
+}
+
+test "so it does as the ignored files come and go, between letters, filters and marks" {
+  var rng = random.new(u64(each(0..20)))
+  (files, ignored) = (busy_files(edit rng), busy_files(edit rng))
+  keys = model.busy_keys(edit rng, 20) + model.busy_words(edit rng) + model.busy_keys(edit rng, 20)
+  steps = model.with_toggles(edit rng, keys).map(key => Step.press(key))
+  expect_screens_like_model(files, ignored, 10, steps)
 }
