@@ -576,3 +576,57 @@ test "a signal while they're gathered prints and reports nothing, even with Ente
     expect finish(picker, "") == (143, "") and screen(picker).is_blank()
   })
 }
+
+test "a folder that was reported at the start isn't reported again after Ctrl-G" with scenarios {
+  with_ignored_files(() => {
+    make_unreadable(["build/secret", "src/locked"])
+    picker = start("")
+    expect_list(picker, ctrl_g, "+ignored 7/7", seven)
+    expect finish(picker, "\x03").0 == 130
+    output = picker.terminal_output()
+    expect output.count("src/locked") == 1 and output.count("build/secret") == 1
+  })
+}
+
+test "whatever changes on the disk, Ctrl-G loses and repeats no file, and gathers only once"
+    with scenarios {
+  with_ignored_files(() => {
+    picker = start("")
+    write_file(".gitignore", each("", "*"))
+    write_file("build/new.js", "")
+    _ = main_host().edit_disk(disk => disk.files.swap_remove("notes.txt"))
+    eight = (seven + ["build/new.js"]).sorted()
+    expect_list(picker, ctrl_g, "+ignored 8/8", eight)
+
+    write_file("build/too_late.js", "")
+    expect_list(picker, ctrl_g, "3/3", three)
+    expect_list(picker, ctrl_g, "+ignored 8/8", eight)
+    expect finish(picker, "\x03") == (130, "")
+  })
+}
+
+test "Ctrl-G ranks by the start of the run, though time passes and another run chooses"
+    with scenarios {
+  with_ignored_files(() => {
+    expect finish(start(""), "notes\r") == (0, "notes.txt\n")
+    _ = tasks.sleep(720h - 1m)
+    picker = start("")
+    _ = tasks.sleep(2m)
+    expect finish(start(""), "{ctrl_g}debug\r") == (0, "debug.log\n")
+
+    expect_list(
+      picker,
+      ctrl_g,
+      "+ignored 7/7",
+      ["notes.txt"] + seven.filter(path => path != "notes.txt"),
+    )
+    expect_list(picker, ctrl_g, "3/3", ["notes.txt", ".gitignore", "src/main.ts"])
+    expect finish(picker, "\x03") == (130, "")
+  })
+}
+
+test "an ignored file that was marked is printed, even after Ctrl-G has hidden it" with scenarios {
+  with_ignored_files(() => {
+    expect finish(start(""), "\t{ctrl_g}\t{ctrl_g}\r") == (0, ".gitignore\n.env\n")
+  })
+}
