@@ -38,6 +38,16 @@ expect_pick(
 others = " ".join(f"!/group{group}/" for group in range(30) if group != 5) + " !" + "x" * 130_000
 expect_pick("wide", " h42\r", "services/group5/package5/handler_42.c", "-q", others)
 
+# Everything is ignored, and the keys after Ctrl-G arrive while it's gathered.
+write("wide/.gitignore", b"*")
+picker = start("wide")
+picker.wait_for(" 0/0")
+picker.type("\x07\x0c")  # Without Ctrl-L, only the cells of the count that change are drawn.
+picker.wait_for("+ignored")
+picker.wait_for("101,001/101,001")
+assert picker.finish("\x03") == (130, b"")
+expect_pick("wide", "\x07package778/h0.o\t\x07\r", "services/group28/package778/handler_0.o")
+
 # This path is longer than the system takes in one call, so it's made a folder at a time.
 DEPTH = 900
 top = os.getcwd()
@@ -47,6 +57,8 @@ for name in ["deep"] + ["folder"] * DEPTH:
 os.close(os.open("leaf", os.O_CREAT))
 os.chdir(top)
 expect_pick("deep", "folderleaf\r", "folder/" * DEPTH + "leaf")
+write("deep/.gitignore", b"*")
+expect_pick("deep", "\x07folderleaf\r", "folder/" * DEPTH + "leaf")
 
 write("huge/log", b"a line\n" * 100_000)
 os.truncate("huge/log", 1 << 34)

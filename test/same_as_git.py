@@ -48,8 +48,18 @@ def compare(folder, **variables):
     assert (code, sorted(printed.split(b"\0")[:-1])) == (0, expected), (folder, printed, expected)
 
 
+def compare_with_ignored(folder, **variables):
+    # With no rules, git lists everything. The picker goes by name, since it has no history here.
+    names = git(folder, "ls-files", "--others", "-z", **variables).split(b"\0")[:-1]
+    names.sort(key=lambda name: name.split(b"/"))
+    picker = start("-0", folder, XDG_STATE_HOME=os.path.abspath(folder + b".state"), **variables)
+    printed = b"".join(folder + b"/" + name + b"\0" for name in names)
+    assert picker.finish("\x07" + "\t" * len(names) + "\r") == (0, printed), folder
+
+
 def compare_each_folder(top, **variables):
     compare(top, **variables)
+    compare_with_ignored(top, **variables)
     for name in FOLDERS:
         if os.path.isdir(top + b"/" + name):
             compare(top + b"/" + name, **variables)
