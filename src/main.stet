@@ -123,6 +123,11 @@ fn all_files(start: Start, listed: [File], edit problems: List<Text>) -> List<Fi
     }
   }
 
+  // Showing the ignored files never takes another file away.
+  claim if result is some(files) {
+    every file in listed { files.any(other => other.path == file.path) }
+  }
+
   listing = try tree.gather_all(start.top, Set.of(listed.map(file => file.path)))
   problems.append(listing.problems.filter(problem => not start.reported.has(problem)))
   start.recent.favor(start.folder, listing.paths, start.time)

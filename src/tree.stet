@@ -56,6 +56,12 @@ pub fn gather(top: Path) -> Listing {
 // Lists what `gather` would if there were no ignore rules. `listed` is what that found earlier, and
 // stays even if it has gone from the disk since. Returns none if a signal cuts it short.
 pub fn gather_all(top: Path, take listed: Set<Text>) -> Listing? {
+  claim if result is some(listing) {
+    every path: Text {
+      if listed.has(path) { listing.paths.has(path) }
+    }
+  }
+
   var listing = Listing {}
   walk_without_rules(top, edit listing) catch e { listing.problems.push("can't read {e}") }
   if tasks.is_canceled() { return none }
@@ -89,9 +95,17 @@ fn add_missing(edit paths: List<Text>, take listed: Set<Text>) {
     paths.count_of(path) == max((old paths).count_of(path), Int((old listed).has(path)))
   }
 
-  for path in paths { listed.swap_remove(path) }
+  for at, path in paths {
+    invariant every other: Text {
+      listed.has(other) == ((old listed).has(other) and not paths[..at].has(other))
+    }
+
+    listed.swap_remove(path)
+  }
+
   if listed.is_empty() { return }
 
+  prove every path: Text { listed.keys().count_of(path) == Int(listed.has(path)) }
   paths.append(listed.keys())
   paths.sort_by(path => walk_order(path))
 }
