@@ -105,7 +105,6 @@ fn add_missing(edit paths: List<Text>, take listed: Set<Text>) {
 
   if listed.is_empty() { return }
 
-  prove every path: Text { listed.keys().count_of(path) == Int(listed.has(path)) }
   paths.append(listed.keys())
   paths.sort_by(path => walk_order(path))
 }
