@@ -15,7 +15,7 @@
 12. Pressing Ctrl-G twice gives back exactly the list that I had.
 
 ## Other rules
-- The files are gathered once, before the screen appears. The ignored ones are gathered at the first Ctrl-G, and only then, while the screen waits. Keys that are typed during either count, in order.
+- The files are gathered once, before the screen appears. The ignored ones are gathered at the first Ctrl-G, and only then, while the screen waits. Keys that are typed during either count, in order, once it's over, though an Esc with another key behind it is then read as Alt and that key. A signal stops the gathering of the ignored files, and nothing is printed.
 - Only Ctrl-G shows or hides the ignored files, and every run starts with them out. Each press keeps the query and the marks, and puts the cursor on the first row. A marked file that it hides is counted as hidden, and Enter prints it.
 - The first Ctrl-G adds every file that's there by then and wasn't listed, apart from `.git`. So a file that was made since the start comes and goes with the ignored ones, and one that was deleted stays listed. They're all ranked by the history and the time of the run's start.
 - What git's ignore rules match is skipped, and so is `.git` itself. Other hidden files are listed. Git's index isn't read, so a tracked file that a rule matches is skipped too.
