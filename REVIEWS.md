@@ -16,3 +16,28 @@ Tried the built program on a real terminal: names and queries in several scripts
 
 ### Left to the owner, who has decided
 The whole path under the cursor is now shown, and git's global ignore file counts. The rest stay as they were, and are rules in NOTES.md: tracked files that a rule matches, another user's repository, an empty `.git`, old choices, and rows that are taller than the list.
+
+## 2027-01-06: second review, after filters, `-q` and Ctrl-G
+Tried the released program on a real terminal: Ctrl-G with marks, paging, the mouse and tiny screens, a million files, keys and signals while it's busy, files that change during a run, odd names and arguments, linked folders, a deep tree with few file handles, a damaged or linked history, and 20 pickers that finish at once. In 3,000 random sessions of odd letters, signs and editing keys, none crashed or hung. A folder that can't be read wasn't tried, since the review ran as root.
+
+### Bugs, not yet fixed
+Both were seen with no history, in a folder of a million files: package0/lib to package4999/lib, each with index.js and module_0.js to module_198.js.
+
+1. **A canceled run can print a file, if the list is behind the typing.**
+   - Input: once the screen is up, type `module`, Esc, and then `ls` and Enter as if at the shell, with 0.15 s between keys. Ctrl-G isn't pressed.
+   - The right answer: exit with 130, and print nothing (rule 5). NOTES.md excuses such an Esc only while files are gathered.
+   - What it did: printed package0/lib/module_0.js, exited with 0 and saved that as a choice, so `rm "$(pick)"` would delete it. After `module`, Esc and Ctrl-C, it stays open. It also picked with 600,000 files and 0.1 s between keys, but canceled with 200,000.
+2. **Editing keys that are typed before the screen appears can be lost, or wipe out a mark, so the wrong files are printed.** The right answers are those of the same keys typed once the screen is up, since NOTES.md says that keys typed during the gathering "count, in order". These were typed 0.15 s after the start, and each run exited with 0.
+
+   | Command | Keys | The right answer | What it printed |
+   |-|-|-|-|
+   | `pick -q '!package7 '` | Ctrl-U, `package7/lib/index`, Enter | package7/lib/index.js | package17/lib/index.js |
+   | `pick -q '^package77'` | Backspace, `/ index`, Enter | package7/lib/index.js | package77/lib/index.js |
+   | `pick` | `package7/lib/index`, Tab, Ctrl-U, `package8/lib/index`, Tab, Enter | Both files | Only package8/lib/index.js |
+
+### For the owner to decide
+- **Should Esc always cancel while files are gathered?** NOTES.md says that one with another key behind it is read as Alt, but that does the harm of bug 1. With those million files ignored, Ctrl-G, Esc, `ls` and Enter, 0.15 s apart, printed src/main.py and exited with 0. Ctrl-G, Esc and Ctrl-C left the picker open.
+- **Should picking a file that has gone give a warning?** A deleted file stays listed, as NOTES.md says, even after Ctrl-G has looked at the disk again. When the file b was replaced by a folder, Enter printed b and exited with 0. Its preview called it "a pipe, a socket or a device".
+- **Is a folder inside an ignored one "itself ignored"?** With `vendor/` in the top .gitignore and `*.js` in vendor/pkg/.gitignore, `pick vendor/pkg/lib` leaves out its a.js. Git calls that folder ignored, and NOTES.md says that the rules above an ignored folder don't apply.
+- **Should history.json be allowed to be a link?** If it leads out of its folder, no choice is saved. There's a warning, but it tells the user to edit package.stet.
+- **May a choice lower a file that had a date in the future?** The proof leaves this case out, and rule 6 doesn't. With notes.txt dated 5 s ahead and src/main.ts 3 s ahead, notes.txt is first 5 s later, unless it's chosen now. Then src/main.ts is. It takes a clock that was set back, and does little harm.
