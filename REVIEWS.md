@@ -41,3 +41,21 @@ Both were seen with no history, in a folder of a million files: package0/lib to 
 - **Is a folder inside an ignored one "itself ignored"?** With `vendor/` in the top .gitignore and `*.js` in vendor/pkg/.gitignore, `pick vendor/pkg/lib` leaves out its a.js. Git calls that folder ignored, and NOTES.md says that the rules above an ignored folder don't apply.
 - **Should history.json be allowed to be a link?** If it leads out of its folder, no choice is saved. There's a warning, but it tells the user to edit package.stet.
 - **May a choice lower a file that had a date in the future?** The proof leaves this case out, and rule 6 doesn't. With notes.txt dated 5 s ahead and src/main.ts 3 s ahead, notes.txt is first 5 s later, unless it's chosen now. Then src/main.ts is. It takes a clock that was set back, and does little harm.
+
+## 2027-01-06: third review, of what the second left out
+Found no new bug. The code is unchanged, so the second review's two bugs still stand.
+
+Tried the released program on a real terminal:
+- Folders and files that can't be read, with and without Ctrl-G. Each such folder was reported once, and the rest was listed.
+- A .gitignore that's a pipe, a folder or a link, or has CRLF, a NUL or UTF-16, and patterns that are built to be slow.
+- 150 random sessions of keys and clicks, each typed slowly and then all at once. Both printed the same files.
+- Odd previews, resizing, and names and queries in a dozen scripts and spellings.
+- Piping it into itself and into less, closed streams, and a terminal that hangs up.
+- Dates from the year 1 to 9999, and 60 signals around the time of a save. The history stayed whole.
+- 100,000 files with 20,000 plain ignore rules, with 900 patterns, or with 100,000 remembered choices. The slowest start, with the patterns, took 1.7 s.
+
+### For the owner to decide
+- **Should a path that starts with `+` get `./` before it, as one with a dash does?** NOTES.md only guards the dash, but vim and less take a first `+` as a command. Picking +page.svelte, a usual name in SvelteKit, from its own folder opened nothing in `vim "$(pick)"` or `less "$(pick)"`. Picking a file named `+!touch RAN` made vim run that command. `pick .` prints the `./`.
+- **Should a file's exact name put it first?** With no history and the files Changelog and ChangeLogHelper.java, `Changelog` and Enter prints ChangeLogHelper.java. That follows the scoring rules, since its L starts a word, but there's no letter left to type. It takes Down, or a filter such as `^Changelog$`.
+- **Should a run stay with its folder if a link to it is changed?** Start `pick cur`, where cur links to v1, which has a and b. Point cur at v2, which has a and c, and press Ctrl-G. The list mixes the two. Marking all three prints cur/b, which isn't there, and remembers v1/c, which never was, with no warning.
+- **Is a key that changes nothing "another edit or a move"?** Type क and its vowel sign ा, then Right or Delete at the query's end, and then Backspace. Both are deleted, though without that key only the sign is. It does little harm.
