@@ -78,10 +78,13 @@ const decoders: List<Text> = [
   "vendor/json/decoder.c",
 ]
 
-fn with_decoders(scene: fn()) {
-  files: List<(Str, [u8])> = decoders.map(path => (path[..], "".bytes))
+// The working folder has these files, and there's no history.
+fn with_files(paths: List<Text>, scene: fn()) {
+  files: List<(Str, [u8])> = paths.map(path => (path[..], "".bytes))
   scenarios.run(main, autostart: false, settings: ["XDG_STATE_HOME=/state"], files: files, scene)
 }
+
+fn with_decoders(scene: fn()) { with_files(decoders, scene) }
 
 // Marks every row, to have the whole list printed.
 fn whole_list(arguments: Str, keys: Str, count: Size) -> List<Text> {
@@ -628,5 +631,24 @@ test "Ctrl-G ranks by the start of the run, though time passes and another run c
 test "an ignored file that was marked is printed, even after Ctrl-G has hidden it" with scenarios {
   with_ignored_files(() => {
     expect finish(start(""), "\t{ctrl_g}\t{ctrl_g}\r") == (0, ".gitignore\n.env\n")
+  })
+}
+
+const saved_choices = "/state/pick/history.json"
+
+fn expect_to_cancel(picker: HostProcess, keys: Str) {
+  expect finish(picker, keys) == (130, "")
+  expect read_file(saved_choices) is none
+}
+
+test "Esc cancels, though other keys arrive with it" with scenarios {
+  with_files(["a.txt", "b.txt", "tools.txt"], () => {
+    expect_to_cancel(start(""), "\x1b" + each("ls\r", "\x03", "\r"))
+  })
+}
+
+test "an arrow or an edit that arrives with Enter still picks" with scenarios {
+  with_files(["a.txt", "b.txt", "tools.txt"], () => {
+    expect finish(start(""), each("{down}\r", "zzz\x17b\r")) == (0, "b.txt\n")
   })
 }
