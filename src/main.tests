@@ -338,6 +338,7 @@ table Pause | time: Duration {
 table Ending | bytes: Str | accepts: Bool {
   enter      | "\r\t\x03" | true
   line_feed  | "\nb\x03"  | true
+  late_esc   | "\r\x1bb"  | true
   ctrl_c     | "\x03\r"   | false
   escape     | "\x1b"     | false
 }
@@ -370,7 +371,7 @@ fn expect_runs_like_model(visits: [Visit]) {
     for path in chosen { ages[path] = 0s }
 
     (flag, terminator) = if visit.print0 { ("-0", "\0") } else { ("", "\n") }
-    keys = visit.keys.map(key => key.bytes()).join("") + visit.ending.bytes
+    keys = model.bytes(visit.keys) + visit.ending.bytes
     (code, printed) = finish(start("files {flag}"), keys)
     expect printed == chosen.map(path => "files/{path}{terminator}").join("")
     expect code == if chosen.is_empty() { 130 } else { 0 }
@@ -650,5 +651,79 @@ test "Esc cancels, though other keys arrive with it" with scenarios {
 test "an arrow or an edit that arrives with Enter still picks" with scenarios {
   with_files(["a.txt", "b.txt", "tools.txt"], () => {
     expect finish(start(""), each("{down}\r", "zzz\x17b\r")) == (0, "b.txt\n")
+  })
+}
+
+// When keys are typed.
+type Timing = first_gathering | on_screen | second_gathering
+
+// Returns a picker that's at that point, and stays there until `resume_disk`.
+fn start_at(timing: Timing) -> HostProcess {
+  match timing {
+    :first_gathering => {
+      _ = main_host().edit_disk(disk => disk.stall("src"))
+      picker = start_command("", has_piped_output: true, has_terminal: true)
+      _ = tasks.sleep(1s)
+      expect screen(picker).is_blank()
+      picker
+    }
+    :on_screen => start("")
+    :second_gathering => start_gathering()
+  }
+}
+
+fn expect_esc_to_cancel(timing: Timing, earlier: Str, later: Str) {
+  picker = start_at(timing)
+  picker.type_text("{earlier}\x1b{later}\r")
+  resume_disk()
+  expect_to_cancel(picker, "")
+}
+
+test "whenever Esc is typed, and whatever keys are around it, it cancels" (
+  timing: Timing,
+  earlier: Keys,
+  later: Keys,
+) with scenarios {
+  with_ignored_files(() => {
+    // With a file marked, any Enter that counted would pick.
+    expect_esc_to_cancel(timing, "\t" + model.bytes(earlier), model.bytes(later))
+  })
+}
+
+test "so it does before any bytes that don't make a special key of it" with scenarios {
+  // These endings are the arrows, Home, End, F1 to F4, Shift-Tab, and the keypad's middle key and
+  // Enter, as xterm and rxvt send them. After [, an M starts a click.
+  (opening, special) = each(("", ""), ("[", "ABCDEFHMPQRSZabcd"), ("O", "ABCDEFHMPQRSabcd"))
+  timing = each(Timing.all)
+  with_ignored_files(() => {
+    for byte in u8(0)..128 {
+      if not special.bytes.has(byte) { expect_esc_to_cancel(timing, "\t", "{opening}{Char(byte)}") }
+    }
+  })
+}
+
+test "a special key, a click or a paste doesn't cancel, even if it arrives in two parts"
+    with scenarios {
+  keys = each(
+    down,
+    "\x1bOB",
+    "\x1b[1;3D",
+    "\x1b[15~",
+    "\x1b[E",
+    "\x1b[1;5E",
+    "\x1b[42~",
+    "\x1b[<0;4;3M",
+    "\x1b[200~\x1b\x03\r\x1b[201~",
+  )
+  timing = each(Timing.all)
+  with_ignored_files(() => {
+    for cut in 0..keys.size {
+      picker = start_at(timing)
+      picker.type_text("\t" + keys[..cut])
+      _ = tasks.sleep(10ms)
+      picker.type_text(keys[cut..])
+      resume_disk()
+      expect finish(picker, "\r").0 == 0
+    }
   })
 }

@@ -45,6 +45,8 @@ pub fn Key.bytes(self) -> Text {
   }
 }
 
+pub fn bytes(keys: [Key]) -> Text { keys.map(key => key.bytes()).join("") }
+
 // Generated lists of keys are mostly short, or soon match nothing. These keep the list in use.
 pub fn busy_keys(edit rng: random.Rng, count: Size) -> List<Key> {
   common: List<Key> = [
