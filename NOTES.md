@@ -13,9 +13,11 @@
 10. Filters only take paths away. My list is exactly the list for my letters alone, less the paths that fail a filter, in the same order and with the same letters lit.
 11. While the ignored files are shown, my list is exactly what it would be if there were no ignore rules, with no file twice.
 12. Pressing Ctrl-G twice gives back exactly the list that I had.
+13. Once I've pressed Esc, nothing is printed or remembered, however busy the picker is, unless it and what follows read as a special key, a click or a paste.
 
 ## Other rules
-- The files are gathered once, before the screen appears. The ignored ones are gathered at the first Ctrl-G, and only then, while the screen waits. Keys that are typed during either count, in order, once it's over, though an Esc with another key behind it is then read as Alt and that key. A signal stops the gathering of the ignored files, and nothing is printed.
+- The files are gathered once, before the screen appears. The ignored ones are gathered at the first Ctrl-G, and only then, while the screen waits. Keys that are typed during either count, in order, once it's over. A signal stops the gathering of the ignored files, and nothing is printed.
+- Keys count in the order typed, so an Esc is too late after an Enter that picks, even if the picker hasn't come to that Enter yet.
 - Only Ctrl-G shows or hides the ignored files, and every run starts with them out. Each press keeps the query and the marks, and puts the cursor on the first row. A marked file that it hides is counted as hidden, and Enter prints it.
 - The first Ctrl-G adds every file that's there by then and wasn't listed, apart from `.git`. So a file that was made since the start comes and goes with the ignored ones, and one that was deleted stays listed. They're all ranked by the history and the time of the run's start.
 - What git's ignore rules match is skipped, and so is `.git` itself. Other hidden files are listed. Git's index isn't read, so a tracked file that a rule matches is skipped too.

@@ -10,6 +10,7 @@ import terminal
 import extra/term_ui as ui
 import ./history { History }
 import ./history_file
+import ./keyboard { Backlog, Keyboard, Typed }
 import ./output
 import ./picker { Picker }
 import ./preview
@@ -51,7 +52,7 @@ fn run_on_screen(edit app: App, start: Start) {
   var problems = List<Text>()
   if not Terminal.is_terminal(:input) { _ = terminal.take_over_input() }
   (_, received) = terminal.take_over_output(() => terminal.full_screen(time_to_stop, screen => {
-    with ScreenIo = screen.io() {
+    with ScreenIo = screen.io(), Typed = Backlog.new(), ScreenIo = Keyboard {} {
       ui.run_without_undo(ui.Options { theme: view.theme }, (edit provider) => {
         with ui.View = edit provider {
           view.show(

@@ -692,8 +692,8 @@ test "whenever Esc is typed, and whatever keys are around it, it cancels" (
 
 test "so it does before any bytes that don't make a special key of it" with scenarios {
   // These endings are the arrows, Home, End, F1 to F4, Shift-Tab, and the keypad's middle key and
-  // Enter, as xterm and rxvt send them. After [, an M starts a click.
-  (opening, special) = each(("", ""), ("[", "ABCDEFHMPQRSZabcd"), ("O", "ABCDEFHMPQRSabcd"))
+  // Enter, as xterm and rxvt send them. After [, an M starts a click. A bare ~ reads as Home.
+  (opening, special) = each(("", ""), ("[", "ABCDEFHMPQRSZabcd~"), ("O", "ABCDEFHMPQRSabcd~"))
   timing = each(Timing.all)
   with_ignored_files(() => {
     for byte in u8(0)..128 {
@@ -709,6 +709,7 @@ test "a special key, a click or a paste doesn't cancel, even if it arrives in tw
     "\x1bOB",
     "\x1b[1;3D",
     "\x1b[15~",
+    "\x1b[~",
     "\x1b[E",
     "\x1b[1;5E",
     "\x1b[42~",

@@ -156,12 +156,11 @@ fn status_line(picker: Picker) {
   })
 }
 
-// Returns false for a key that's left to the widgets.
+// Returns false for a key that's left to the widgets. Esc never gets here (keyboard.stet).
 fn handle_key(edit app: App, event: tui.Event, load_all_files: fn([File]) -> List<File>?) -> Bool {
   match event {
     // An Enter that was typed before the screen appeared arrives as Ctrl-J.
     :key(:enter, :plain) | :key(:char('j'), :ctrl) => accept(edit app)
-    :key(:escape, :plain) => ui.quit()
     :key(:char('n'), :ctrl) => app.picker.move_down()
     :key(:char('p'), :ctrl) => app.picker.move_up()
     :key(:char('g'), :ctrl) => toggle_ignored(edit app.picker, load_all_files)
