@@ -728,3 +728,21 @@ test "a special key, a click or a paste doesn't cancel, even if it arrives in tw
     }
   })
 }
+
+test "a path that would start with a plus is printed with ./, and listed without" with scenarios {
+  paths: List<Text> = ["+lib/x.ts", "+page.svelte", "a+b.txt", "src/+layout.ts"]
+  (flag, ending) = each(("", "\n"), ("-0", "\0"))
+  (arguments, keys, printed) = each(
+    ("", "page", "./+page.svelte"),
+    ("", "x.ts", "./+lib/x.ts"),
+    ("", "a+b", "a+b.txt"),
+    ("", "layout", "src/+layout.ts"),
+    ("+lib", "", "./+lib/x.ts"),
+    (".", "page", "./+page.svelte"),
+  )
+  with_files(paths, () => {
+    picker = start("{flag} {arguments}")
+    if arguments == "" { expect_list(picker, "", "4/4", paths) }
+    expect finish(picker, "{keys}\r") == (0, printed + ending)
+  })
+}
