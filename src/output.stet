@@ -11,7 +11,7 @@ pub data AmbiguousPath { path: Text }
 
 // Returns a path that names the file from the working folder. `folder` is as the user gave it.
 fn from_working_folder(folder: Str?, path: Str) -> Text {
-  claim result.ends_with(path) and not result.starts_with("-")
+  claim result.ends_with(path)
 
   joined = match folder {
     none => "{path}"
@@ -24,6 +24,9 @@ fn from_working_folder(folder: Str?, path: Str) -> Text {
 }
 
 fn name_bytes(folder: Str?, path: Str) -> List<u8> {
+  // No program takes it for an option or a command.
+  claim result.first() is not some('-' | '+')
+
   system.raw_name_bytes(from_working_folder(folder, path))
 }
 
