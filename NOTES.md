@@ -14,6 +14,7 @@
 11. While the ignored files are shown, my list is exactly what it would be if there were no ignore rules, with no file twice.
 12. Pressing Ctrl-G twice gives back exactly the list that I had.
 13. Once I've pressed Esc, nothing is printed or remembered, however busy the picker is, unless it and what follows read as a special key, a click or a paste.
+14. No printed path starts with `+` or `-`.
 
 ## Other rules
 - The files are gathered once, before the screen appears. The ignored ones are gathered at the first Ctrl-G, and only then, while the screen waits. Keys that are typed during either count, in order, once it's over. A signal stops the gathering of the ignored files, and nothing is printed.
@@ -51,7 +52,7 @@
 - A path that's wider than the screen goes on to more lines there, up to a third of the screen's height, rounded down. Beyond that it loses letters from its middle, marked by `…`. On a tiny screen it gives way so that the list keeps one line. The cursor's row stays in sight.
 - The preview has the first 64 KiB of a file. If those have a NUL byte, it only says that the file is binary.
 - Enter does nothing if the list is empty and nothing is marked.
-- Marked files are printed in the order they were marked. Each path starts with the folder as it was given, and one that would start with a dash gets `./` before it.
+- Marked files are printed in the order they were marked. Each path starts with the folder as it was given, and one that would start with a dash or a plus gets `./` before it.
 - Without `-0`, picking a name that has a line break is an error, and prints nothing, unless the output is a terminal.
 - Names are printed byte for byte, except to a terminal, where control characters and invalid bytes are replaced.
 - If the history can't be read or saved, there's a warning and picking still works. A damaged history is never overwritten.

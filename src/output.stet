@@ -19,8 +19,8 @@ fn from_working_folder(folder: Str?, path: Str) -> Text {
     some(given) => "{given}/{path}"
   }
 
-  // Another program would read a leading dash as an option.
-  if joined.starts_with("-") { "./{joined}" } else { joined }
+  // Another program would read a leading dash as an option, and an editor a plus as a command.
+  if joined.starts_with("-") or joined.starts_with("+") { "./{joined}" } else { joined }
 }
 
 fn name_bytes(folder: Str?, path: Str) -> List<u8> {
