@@ -1,11 +1,14 @@
 #!/usr/bin/env python3
 """Types at a person's pace in a folder of a million files, where the picker falls behind."""
 import os
+import shutil
+import termios
 import time
 
 from driver import Picker, start, write
 
-ESC, ENTER, CTRL_G = "\x1b", "\r", "\x07"
+ESC, ENTER, TAB, BACKSPACE = "\x1b", "\r", "\t", "\x7f"
+CTRL_G, CTRL_U, CTRL_W = "\x07", "\x15", "\x17"
 LARGE = "project/large"
 
 for package in range(5000):
@@ -34,3 +37,26 @@ def expect_cancel(picker, keys):
 expect_cancel(start(LARGE), f"module{ESC}ls{ENTER}")
 expect_cancel(Picker(LARGE), f"{ESC}ls{ENTER}")
 expect_cancel(start("project"), f"{CTRL_G}{ESC}ls{ENTER}")
+
+
+def start_early(*arguments):
+    """Returns a picker 0.15 s after its start, or a little later if the machine is slow."""
+    shutil.rmtree("state", ignore_errors=True)
+    picker = Picker(*arguments)
+    for _ in range(4):
+        time.sleep(0.15)
+        if not termios.tcgetattr(picker.terminal)[3] & termios.ICANON:
+            break
+    return picker
+
+
+def expect_early_pick(query, keys, *packages):
+    printed = "".join(f"{LARGE}/package{package}/lib/index.js\n" for package in packages)
+    result = start_early(LARGE, "-q", query).finish(keys + ENTER)
+    assert result == (0, printed.encode()), (keys, result)
+
+
+expect_early_pick("!package7 ", f"{CTRL_U}package7/lib/index", 7)
+expect_early_pick("^package77", f"{BACKSPACE}/ index", 7)
+expect_early_pick("zzz", f"{CTRL_W}package7/lib/index", 7)
+expect_early_pick("", f"package7/lib/index{TAB}{CTRL_U}package8/lib/index{TAB}", 7, 8)
