@@ -1,6 +1,8 @@
 #!/usr/bin/env python3
 """Types at a person's pace in a folder of a million files, where the picker falls behind."""
+import itertools
 import os
+import random
 import shutil
 import termios
 import time
@@ -8,7 +10,7 @@ import time
 from driver import Picker, start, write
 
 ESC, ENTER, TAB, BACKSPACE = "\x1b", "\r", "\t", "\x7f"
-CTRL_G, CTRL_U, CTRL_W = "\x07", "\x15", "\x17"
+CTRL_C, CTRL_G, CTRL_U, CTRL_W, CTRL_Z = "\x03", "\x07", "\x15", "\x17", "\x1a"
 LARGE = "project/large"
 
 for package in range(5000):
@@ -60,3 +62,35 @@ expect_early_pick("!package7 ", f"{CTRL_U}package7/lib/index", 7)
 expect_early_pick("^package77", f"{BACKSPACE}/ index", 7)
 expect_early_pick("zzz", f"{CTRL_W}package7/lib/index", 7)
 expect_early_pick("", f"package7/lib/index{TAB}{CTRL_U}package8/lib/index{TAB}", 7, 8)
+
+# These two folders list the same few files, but one takes as long to gather as the large one.
+for folder in ["project", "quick"]:
+    write(f"{folder}/.gitignore", b"*.js\n*.py")
+    for letters in itertools.product("ab", repeat=6):
+        write(f"{folder}/{''.join(letters)}")
+
+# Every other control character is here, since the terminal has a use of its own for many.
+KEYS = [chr(code) for code in range(32) if chr(code) not in f"{ESC}{ENTER}\n{CTRL_C}{CTRL_G}{CTRL_Z}"]
+KEYS += [BACKSPACE, "é", "\x1b[A", "\x1b[B", "\x1b[C", "\x1b[D", "\x1b[Z", "\x1b[3~", "\x1b[6~"]
+PASTES = ["a\r", f"b{CTRL_C}"]
+
+
+def play(picker, steps):
+    for step in steps:
+        picker.paste(step) if step in PASTES else picker.type(step)
+
+    # If nothing is marked or listed, Enter does nothing, and the Esc ends it.
+    code, printed = picker.finish(ENTER + ESC)
+    return code, [os.path.basename(path) for path in printed.splitlines()]
+
+
+for seed in range(8):
+    draw = random.Random(seed)
+    steps = []
+    for key in draw.sample(KEYS + PASTES, len(KEYS + PASTES)):
+        steps += [draw.choice("ab"), key, TAB, draw.choice(["", BACKSPACE, CTRL_U])]
+
+    early = play(start_early("project", "-q", "ab"), steps)
+    shutil.rmtree("state", ignore_errors=True)
+    late = play(start("quick", "-q", "ab"), steps)
+    assert early == late and late[0] == 0, (steps, early, late)

@@ -10,6 +10,7 @@ import termios
 import time
 
 TIME_LIMIT = 60
+BRACKETED_PASTE = 2004
 
 
 class Picker:
@@ -48,6 +49,15 @@ class Picker:
 
     def type(self, keys):
         os.write(self.terminal, keys.encode())
+
+    def paste(self, text):
+        """As a terminal does, this marks the text as a paste only if the program has asked for that."""
+        while select.select([self.terminal], [], [], 0)[0] and self.read(time.monotonic()):
+            pass
+        self.type(f"\x1b[200~{text}\x1b[201~" if self.is_on(BRACKETED_PASTE) else text)
+
+    def is_on(self, mode):
+        return self.drawn.rfind(b"\x1b[?%dh" % mode) > self.drawn.rfind(b"\x1b[?%dl" % mode)
 
     def finish(self, keys):
         """Types the keys, and returns the exit code and what was printed."""
