@@ -1,5 +1,8 @@
 # Notes
 
+## Open question
+- Should an Enter that's still waiting its turn be undone by a later Esc or Ctrl-C? Rules 13 and 15 pull apart there. Keys count in the order typed, so the Esc is too late, as it is on the screen. But Ctrl-C ends the first gathering at once, so there, and only there, it cancels even behind an Enter.
+
 ## Rules that must always hold
 1. Every path that I'm shown contains the letters that I typed, in order, and no file that contains them is left out unless it fails a filter. The letters are the query's plain words, joined in the order typed.
 2. The letters that light up are the ones that earned the path its score.
@@ -15,10 +18,12 @@
 12. Pressing Ctrl-G twice gives back exactly the list that I had.
 13. Once I've pressed Esc, nothing is printed or remembered, however busy the picker is, unless it and what follows read as a special key, a click or a paste.
 14. No printed path starts with `+` or `-`.
+15. The same keys pick the same files, whether I type them during the gathering or after it.
 
 ## Other rules
-- The files are gathered once, before the screen appears. The ignored ones are gathered at the first Ctrl-G, and only then, while the screen waits. Keys that are typed during either count, in order, once it's over. A signal stops the gathering of the ignored files, and nothing is printed.
-- Keys count in the order typed, so an Esc is too late after an Enter that picks, even if the picker hasn't come to that Enter yet.
+- The files are gathered once, while the screen is blank. The ignored ones are gathered at the first Ctrl-G, and only then, while the screen waits. Keys that are typed during either count, in order, once it's over. A signal stops either gathering, and nothing is printed.
+- Ctrl-C and Ctrl-Z don't wait for the first gathering, even if the disk is stuck. If it's cut short, it reports nothing. Otherwise its warnings come after the screen has closed.
+- However the picker ends, short of SIGKILL, the terminal is left as it was.
 - Only Ctrl-G shows or hides the ignored files, and every run starts with them out. Each press keeps the query and the marks, and puts the cursor on the first row. A marked file that it hides is counted as hidden, and Enter prints it.
 - The first Ctrl-G adds every file that's there by then and wasn't listed, apart from `.git`. So a file that was made since the start comes and goes with the ignored ones, and one that was deleted stays listed. They're all ranked by the history and the time of the run's start.
 - What git's ignore rules match is skipped, and so is `.git` itself. Other hidden files are listed. Git's index isn't read, so a tracked file that a rule matches is skipped too.

@@ -1,4 +1,5 @@
-// Stands between the terminal and term_ui, and ends the input at an Esc.
+// Stands between the terminal and term_ui. It keeps the keys that are typed before term_ui has
+// started, and ends the input at an Esc.
 //
 // Keys pile up while the program is busy, so timing can't tell an Esc from the start of a longer
 // key. Nor can the view, since term_ui drops a sequence that it doesn't know, such as Esc O k.
@@ -8,6 +9,12 @@ import extra/tui { Event, InputParser }
 
 // A longer paste is just looked at in pieces.
 const max_event_bytes = 4096
+
+const ctrl_c = 0x03
+const ctrl_z = 0x1a
+
+// Has the terminal mark a paste, so that a line break in one isn't taken for Enter.
+const mark_pastes = "\x1b[?2004h"
 
 pub type Backlog {
   parser: InputParser,
@@ -20,7 +27,7 @@ pub type Backlog {
 
 pub fn Backlog.new() -> Backlog { Backlog { parser: InputParser.new(max_event_bytes) } }
 
-pub shared port Typed = Backlog { add, flush, take_ready, is_over, patience }
+pub shared port Typed = Backlog { add, flush, take_ready, is_over, is_in_paste, patience }
 
 // Use it inside the screen's own provider, and one of `Typed`.
 pub data Keyboard {}
@@ -34,13 +41,44 @@ pub Keyboard is ScreenIo {
       if not ready.is_empty() { return :bytes(ready) }
       if Typed.is_over() { return :closed }
 
-      match tasks.limit_waits(Typed.patience(), () => ScreenIo.read(max_bytes)) {
+      match read_terminal() {
         :bytes(bytes) => Typed.add(bytes)
-        :timed_out if not tasks.is_canceled() => Typed.flush()
         other => return other
       }
     }
   }
+}
+
+// Returns no bytes if it has given up on the rest of a key.
+fn read_terminal() -> ScreenIo.read {
+  match tasks.limit_waits(Typed.patience(), () => ScreenIo.read(max_event_bytes)) {
+    :timed_out if not tasks.is_canceled() => {
+      Typed.flush()
+      :bytes([])
+    }
+    other => other
+  }
+}
+
+// Keeps what's typed for `Keyboard` to hand on later. Ctrl-Z doesn't wait its turn, and nor does
+// Ctrl-C. Returns false if it's canceled or the input ends first. Call it under the screen's own
+// provider.
+pub fn keep_until_ctrl_c() -> Bool {
+  ScreenIo.write(mark_pastes)
+  while read_terminal() is :bytes(bytes) {
+    for byte in bytes {
+      match byte {
+        keyboard.ctrl_c if not Typed.is_in_paste() => return true
+        keyboard.ctrl_z if not Typed.is_in_paste() => {
+          _ = ScreenIo.suspend()
+          ScreenIo.write(mark_pastes)
+        }
+        else => Typed.add([byte])
+      }
+    }
+  }
+
+  false
 }
 
 fn Backlog.take_ready(edit self, max_bytes: Size) -> List<u8> {
@@ -49,6 +87,8 @@ fn Backlog.take_ready(edit self, max_bytes: Size) -> List<u8> {
 }
 
 fn Backlog.is_over(self) -> Bool { @has_ended }
+
+fn Backlog.is_in_paste(self) -> Bool { @parser.bytes_to_end_paste() is not none }
 
 // How long to wait for the rest of a key, before `flush` takes it as it is.
 fn Backlog.patience(self) -> Duration { @parser.next_timeout() else forever }

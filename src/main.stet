@@ -8,6 +8,7 @@ import screen_io { ScreenIo }
 import system
 import terminal
 import extra/term_ui as ui
+import ./first_gathering
 import ./history { History }
 import ./history_file
 import ./keyboard { Backlog, Keyboard, Typed }
@@ -47,21 +48,15 @@ type Start {
   reported: Set<Text>,
 }
 
-// The screen goes to the terminal even if standard output is a pipe, as in `vim "$(pick)"`.
-fn run_on_screen(edit app: App, start: Start) {
-  var problems = List<Text>()
+// Returns the paths that the user picked, which are none after a cancel. The terminal is taken
+// before the files are gathered, or it would act on keys such as Backspace itself. The screen goes
+// there even if standard output is a pipe, as in `vim "$(pick)"`.
+fn pick_on_terminal(options: Options, top: Path, folder: Str) -> List<Text> {
+  var selection = List<Text>(), problems = List<Text>()
   if not Terminal.is_terminal(:input) { _ = terminal.take_over_input() }
   (_, received) = terminal.take_over_output(() => terminal.full_screen(time_to_stop, screen => {
-    with ScreenIo = screen.io(), Typed = Backlog.new(), ScreenIo = Keyboard {} {
-      ui.run_without_undo(ui.Options { theme: view.theme }, (edit provider) => {
-        with ui.View = edit provider {
-          view.show(
-            edit app,
-            path => preview.load(start.top, path),
-            listed => all_files(start, listed, edit problems),
-          )
-        }
-      })
+    with ScreenIo = screen.io(), Typed = Backlog.new() {
+      selection = gather_and_pick(options, top, folder, edit problems)
     }
   }))
 
@@ -69,6 +64,45 @@ fn run_on_screen(edit app: App, start: Start) {
 
   // This takes effect when main returns.
   if received is some(signal) { Signals.exit_with_signal(signal) }
+  selection
+}
+
+fn gather_and_pick(
+  options: Options,
+  top: Path,
+  folder: Str,
+  edit problems: List<Text>,
+) -> List<Text> {
+  // The screen starts with every path that was gathered, and none is added or repeated.
+  claim first_gathering.run.calls.size <= 1
+  claim before run_on_screen(app, _, _) {
+    any first_gathering.run(_, _) returned some(listing) {
+      is_permutation(app.picker.files.map(file => file.path), listing.paths)
+    }
+  }
+
+  listing = first_gathering.run(top, canceled_code) else return []
+  problems.extend(listing.problems)
+
+  (picker, start) = new_picker(top, folder, listing)
+  var app = App { picker }
+  if options.query is some(query) { app.paste(query.text()) }
+  run_on_screen(edit app, start, edit problems)
+  if app.is_accepted { app.picker.selection() } else { [] }
+}
+
+fn run_on_screen(edit app: App, start: Start, edit problems: List<Text>) {
+  with ScreenIo = Keyboard {} {
+    _ = ui.run_without_undo(ui.Options { theme: view.theme }, (edit provider) => {
+      with ui.View = edit provider {
+        view.show(
+          edit app,
+          path => preview.load(start.top, path),
+          listed => all_files(start, listed, edit problems),
+        )
+      }
+    })
+  }
 }
 
 // On a terminal, a control character in a name would be run as a command.
@@ -101,9 +135,8 @@ fn report(problems: [Text]) {
 }
 
 // Returns the picker for the files below `top`, whose absolute path is `folder`.
-fn new_picker(top: Path, folder: Str) -> (Picker, Start) {
-  listing = tree.gather(top)
-  report(listing.problems)
+fn new_picker(top: Path, folder: Str, listing: tree.Listing) -> (Picker, Start) {
+  claim never uses Stdout
 
   recent = history_file.load() catch e {
     Log.line("pick: can't favor recent files: {e}")
@@ -135,33 +168,26 @@ fn all_files(start: Start, listed: [File], edit problems: List<Text>) -> List<Fi
 }
 
 fn run(options: Options) -> u8 {
-  // The screen starts with every path that was gathered, and none is added or repeated.
-  claim tree.gather.calls.size <= 1
-  claim before run_on_screen(app, _) {
-    any tree.gather(_) returned listing {
-      is_permutation(app.picker.files.map(file => file.path), listing.paths)
-    }
-  }
-
   // A run that ends with 0 has printed once, and a cancel prints nothing.
   claim if succeeds {
     print_selection.calls.size == if result == 0 { 1 } else { 0 }
   }
 
-  claim never uses Stdout except [print_selection, run_on_screen]
+  claim never uses Stdout except [print_selection, pick_on_terminal]
 
   // Only what was printed is remembered.
   claim before history_file.remember(_, chosen, _) { print_selection(_, chosen) returned _ }
 
   top: Path = if options.folder is some(given) { given.path() } else { "." }
   folder = io.real_path(top) catch e { fail Failure { message: "{e}" } }
-  (picker, start) = new_picker(top, folder) catch e { fail Failure { message: "{e}" } }
-  var app = App { picker }
-  if options.query is some(query) { app.paste(query.text()) }
-  run_on_screen(edit app, start) catch e { fail Failure { message: "can't use the terminal: {e}" } }
-  if not app.is_accepted { return canceled_code }
 
-  selection = app.picker.selection()
+  // A wrong folder is reported without touching the terminal.
+  _ = io.Folder.open_to_read(top) catch e { fail Failure { message: "{e}" } }
+  selection = pick_on_terminal(options, top, folder) catch e {
+    fail Failure { message: if e is io.Error(_) { "{e}" } else { "can't use the terminal: {e}" } }
+  }
+
+  if selection.is_empty() { return canceled_code }
   print_selection(options, selection)
 
   // The user has what they came for, so this doesn't fail the run.

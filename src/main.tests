@@ -746,3 +746,78 @@ test "a path that would start with a plus is printed with ./, and listed without
     expect finish(picker, "{keys}\r") == (0, printed + ending)
   })
 }
+
+test "the same keys pick the same files, during the first gathering or after it" (keys: Keys)
+    with scenarios {
+  with_ignored_files(() => {
+    [early, late] = [Timing.first_gathering, Timing.on_screen].map(timing => {
+      picker = start_at(timing)
+      picker.type_text("\t{model.bytes(keys)}\r\x1b")
+      resume_disk()
+      outcome = finish(picker, "")
+      _ = main_host().edit_disk(disk => disk.files.swap_remove(saved_choices))
+      outcome
+    }) else panic("there are two runs")
+
+    expect early == late and late.0 is some(0 | 130)
+  })
+}
+
+test "no key is lost or split, however many are waiting" with scenarios {
+  with_ignored_files(() => {
+    picker = start_at(:first_gathering)
+    picker.type_text("\x0e".repeat(each(0..3)) + down.repeat(3000) + "\r")
+    resume_disk()
+    expect finish(picker, "") == (0, "src/main.ts\n")
+  })
+}
+
+test "Ctrl-C ends the first gathering, though the disk is stuck and other keys are waiting"
+    with scenarios {
+  with_ignored_files(() => {
+    picker = start_at(:first_gathering)
+    expect_to_cancel(picker, each("", "main\r", "\x1b", "\x1b[") + "\x03")
+  })
+}
+
+test "Ctrl-Z gives the terminal back during the first gathering, and only once" with scenarios {
+  with_ignored_files(() => {
+    leave_screen = "\x1b[?1049l"
+    picker = start_at(:first_gathering)
+    picker.type_text("ma\x1a")
+    expect becomes_true(1s, () => picker.terminal_output().contains(leave_screen))
+
+    picker.signal(:cont)
+    resume_disk()
+    expect finish(picker, "in\r") == (0, "src/main.ts\n")
+    expect picker.terminal_output().count(leave_screen) == 2
+  })
+}
+
+test "a signal during the first gathering prints nothing, even with Enter waiting" with scenarios {
+  with_ignored_files(() => {
+    picker = start_at(:first_gathering)
+    picker.type_text("\r")
+    picker.signal(:term)
+    _ = tasks.sleep(1s)
+    resume_disk()
+    expect finish(picker, "") == (143, "") and screen(picker).is_blank()
+  })
+}
+
+test "every warning of the first gathering can be read afterwards" with scenarios {
+  with_ignored_files(() => {
+    make_unreadable(List.filled_by(200, number => "locked/{number.zero_pad(3)}"))
+    picker = start("")
+    _ = finish(picker, each("\r", "\x1b", "\x03"))
+    expect picker.terminal_output().count("pick: can't read locked/") == 200
+    expect screen(picker).contains("pick: can't read locked/199: access is denied")
+  })
+}
+
+test "a file in the folder's place is reported as that, even without a terminal" with scenarios {
+  with_project(() => {
+    result = run_command("project/README.md")
+    expect result.exit_code == 2 and result.stderr.contains("README.md")
+  })
+}

@@ -19,7 +19,8 @@ pub data Listing {
   problems: List<Text> = [],
 }
 
-// Lists files and links. A link is never followed, so the walk can't leave the folder or loop.
+// Lists files and links. A link is never followed, so the walk can't leave the folder or loop. If
+// the task is canceled, it returns what it has found so far.
 pub fn gather(top: Path) -> Listing {
   folder = io.Folder.open_to_read(top)
   location = io.real_path(top)
@@ -29,6 +30,8 @@ pub fn gather(top: Path) -> Listing {
   ignores.enter(read_layer(folder, location, top_prefix, global_file, edit listing.problems))
 
   file_trees.walk_in(folder, entry => {
+    if not tasks.yield_now() { return :stop }
+
     path = system.decode_file_name(entry.relative_path)
     match entry.event {
       :found(:folder) => {

@@ -159,7 +159,7 @@ fn status_line(picker: Picker) {
 // Returns false for a key that's left to the widgets. Esc never gets here (keyboard.stet).
 fn handle_key(edit app: App, event: tui.Event, load_all_files: fn([File]) -> List<File>?) -> Bool {
   match event {
-    // An Enter that was typed before the screen appeared arrives as Ctrl-J.
+    // An Enter that was typed before the program started arrives as Ctrl-J.
     :key(:enter, :plain) | :key(:char('j'), :ctrl) => accept(edit app)
     :key(:char('n'), :ctrl) => app.picker.move_down()
     :key(:char('p'), :ctrl) => app.picker.move_up()

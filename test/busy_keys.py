@@ -4,6 +4,7 @@ import itertools
 import os
 import random
 import shutil
+import signal
 import termios
 import time
 
@@ -62,6 +63,13 @@ expect_early_pick("!package7 ", f"{CTRL_U}package7/lib/index", 7)
 expect_early_pick("^package77", f"{BACKSPACE}/ index", 7)
 expect_early_pick("zzz", f"{CTRL_W}package7/lib/index", 7)
 expect_early_pick("", f"package7/lib/index{TAB}{CTRL_U}package8/lib/index{TAB}", 7, 8)
+
+# Ctrl-C and a signal end the gathering before the list is drawn.
+picker = start_early(LARGE)
+assert picker.finish(f"index{CTRL_C}") == (130, b"") and b"cancel" not in picker.drawn
+picker = start_early(LARGE)
+picker.process.terminate()
+assert picker.finish("") == (-signal.SIGTERM, b"") and b"cancel" not in picker.drawn
 
 # These two folders list the same few files, but one takes as long to gather as the large one.
 for folder in ["project", "quick"]:

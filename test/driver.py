@@ -10,13 +10,14 @@ import termios
 import time
 
 TIME_LIMIT = 60
-BRACKETED_PASTE = 2004
+ALTERNATE_SCREEN, BRACKETED_PASTE = 1049, 2004
 
 
 class Picker:
     def __init__(self, *arguments, **variables):
         self.terminal, device = os.openpty()
         fcntl.ioctl(device, termios.TIOCSWINSZ, struct.pack("HHHH", 24, 100, 0, 0))
+        self.modes_at_start = termios.tcgetattr(device)
         self.output = tempfile.TemporaryFile()
         self.drawn = b""
         self.process = subprocess.Popen(
@@ -60,12 +61,17 @@ class Picker:
         return self.drawn.rfind(b"\x1b[?%dh" % mode) > self.drawn.rfind(b"\x1b[?%dl" % mode)
 
     def finish(self, keys):
-        """Types the keys, and returns the exit code and what was printed."""
+        """Types the keys, and returns the exit code and what was printed.
+
+        However the program ends, it has to leave the terminal as it was.
+        """
         self.type(keys)
         deadline = time.monotonic() + TIME_LIMIT
         while self.read(deadline):
             pass
         code = self.process.wait(TIME_LIMIT)
+        assert termios.tcgetattr(self.terminal) == self.modes_at_start, "the modes have changed"
+        assert not self.is_on(ALTERNATE_SCREEN) and not self.is_on(BRACKETED_PASTE), self.drawn[-200:]
         os.close(self.terminal)
         self.output.seek(0)
         return code, self.output.read()

@@ -1,0 +1,47 @@
+// Gathers the files on a thread of its own, while this one keeps the keys.
+//
+// The terminal no longer turns Ctrl-C into a signal by then, and a call on a slow or stuck disk
+// holds up its whole thread. `cores.without_blocking` would make the walk several times slower.
+import cores
+import tasks
+import ./keyboard
+import ./tree { Listing }
+
+locked port Gathered = Handover { put, collect }
+
+type Handover { listing: Listing? = none }
+
+fn Handover.put(edit self, take listing: Listing) {
+  claim @listing == some(listing)
+
+  @listing = listing
+}
+
+fn Handover.collect(edit self) -> Listing? {
+  claim result == old @listing
+
+  @listing.take()
+}
+
+// Returns none after a signal. Ctrl-C ends the program with `canceled_code`, since the other thread
+// may be stuck.
+pub fn run(top: Path, canceled_code: u8) -> Listing? {
+  claim if succeeds { Handover.collect(_) returned result }
+
+  with Gathered = Handover {} {
+    tasks.cancel_when(
+      () => cores.each(2, core => if core == 1 { gather(top) }),
+      () => if keyboard.keep_until_ctrl_c() { tasks.quit(canceled_code) },
+    )
+    Gathered.collect()
+  }
+}
+
+fn gather(top: Path) {
+  claim before Gathered.put(listing) { tree.gather(_) returned listing }
+  claim tree.gather.calls.size <= 1
+  claim never uses Stdout
+
+  listing = tree.gather(top)
+  if not tasks.is_canceled() { Gathered.put(listing) }
+}
