@@ -1,4 +1,5 @@
 // These tests run the real main on a simulated machine, with its output going to a pipe.
+import file_details
 import random
 import sim
 import tasks
@@ -819,5 +820,51 @@ test "a file in the folder's place is reported as that, even without a terminal"
   with_project(() => {
     result = run_command("project/README.md")
     expect result.exit_code == 2 and result.stderr.contains("README.md")
+  })
+}
+
+// What another program can do to a name while the picker is open.
+type Replacement = nothing | file | folder | pipe | link(Text)
+
+fn replace_on_disk(name: Text, replacement: Replacement) {
+  path = system.any_path(name)
+  io.remove_tree(path)
+  match replacement {
+    :nothing => {}
+    :file => io.save(path, "")
+    :folder => io.make_folders(path)
+    :pipe => file_details.make_pipe(path, 0o600)
+    :link(target) => file_details.make_symlink(system.any_path(target), path)
+  }
+}
+
+// What's on the terminal once the picker's screen has closed.
+fn warnings(picker: HostProcess) -> List<Text> {
+  after_screen = picker.terminal_output().split_text("\x1b[?1049l").last() else ""
+  after_screen.lines().map(line => copy line)
+}
+
+test "a file that has gone or become a folder is printed, with a warning" with scenarios {
+  with_files(["a", "b", "c"], () => {
+    replace_on_disk("d", :link("nowhere"))
+    picker = start("")
+    replace_on_disk("a", :nothing)
+    replace_on_disk("b", :folder)
+    picker.type_text("\t")
+    expect_to_show(picker, "It's a folder")
+
+    expect finish(picker, "\t\t\t\r") == (0, "a\nb\nc\nd\n")
+    expect warnings(picker) == ["pick: a is no longer a file", "pick: b is no longer a file"]
+    expect read_file(saved_choices) is some(saved) and saved.count("/here/") == 4
+  })
+}
+
+test "changing a link to the folder is like changing its files" with scenarios {
+  with_files(["v1/a", "v1/b", "v2/a", "v2/c"], () => {
+    replace_on_disk("cur", :link("v1"))
+    picker = start("cur")
+    replace_on_disk("cur", :link("v2"))
+    expect finish(picker, "{ctrl_g}\t\t\t\r") == (0, "cur/a\ncur/b\ncur/c\n")
+    expect warnings(picker) == ["pick: cur/b is no longer a file"]
   })
 }
