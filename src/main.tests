@@ -868,3 +868,50 @@ test "changing a link to the folder is like changing its files" with scenarios {
     expect warnings(picker) == ["pick: cur/b is no longer a file"]
   })
 }
+
+test "whatever replaces any part of a path, it's warned of if it names nothing or a folder"
+    with scenarios {
+  (replaced, own_name) = each(("+top", "+top"), ("+top/sub", "sub"), ("+top/sub/leaf", "leaf"))
+  targets: List<Text> = ["nowhere", own_name, "/spare", "/spare/sub", "/spare/sub/leaf", "/folders"]
+  kinds: List<Replacement> = [:nothing, :file, :folder, :pipe]
+  replacement = each(kinds + targets.map(target => Replacement.link(target)))
+
+  with_files(["+top/kept", "+top/sub/leaf", "/spare/sub/leaf", "/folders/leaf/x"], () => {
+    picker = start("+top")
+    replace_on_disk(replaced, replacement)
+    printed: List<Text> = ["./+top/kept", "./+top/sub/leaf"]
+    expect finish(picker, "\t\t\r") == (0, printed.join("\n") + "\n")
+
+    // This looks at each path as the program that's given it would.
+    gone = printed.filter(path => {
+      stat = io.stat_no_follow(system.any_path(path)) catch _ { none }
+      stat?.kind is none | some(:folder)
+    })
+
+    expect warnings(picker) == gone.map(path => "pick: {path} is no longer a file")
+  })
+}
+
+test "that warning has the name as it's printed, less its control characters" with scenarios {
+  (name, shown) = each(
+    ("-a \"b\" \\c", "./-a \"b\" \\c"),
+    ("a\x1b[2J\n", "a\u{fffd}[2J\u{fffd}"),
+    (system.decode_file_name(['a', 0xff])[..], "a\u{fffd}"),
+  )
+  with_files([name], () => {
+    picker = start("-0")
+    replace_on_disk(name, :nothing)
+    expect finish(picker, "\r").0 == 0
+    expect warnings(picker) == ["pick: {shown} is no longer a file"]
+  })
+}
+
+test "a file that isn't printed, or only can't be looked at, gets no such warning" with scenarios {
+  with_files(["a", "b/c"], () => {
+    picker = start("")
+    replace_on_disk("a", :nothing)
+    make_unreadable(["b"])
+    _ = finish(picker, each("\t\x1b", "\t\x03", "c\r"))
+    expect picker.exit_code() is not none and warnings(picker) == []
+  })
+}
