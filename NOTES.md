@@ -55,9 +55,10 @@
 - A path that's too wide loses letters that aren't lit, from the left, but its file's name only loses any if it's wider than a row by itself. If what's kept still doesn't fit, it goes on to as many more lines as it needs, each starting with `↳`. A row that's taller than the list shows only its first lines.
 - The whole path under the cursor, relative to the folder, is shown without highlights between the panels and the key help, across the screen's width. Nothing is shown there when the list is empty. Control characters and invalid bytes are replaced, as in a row.
 - A path that's wider than the screen goes on to more lines there, up to a third of the screen's height, rounded down. Beyond that it loses letters from its middle, marked by `…`. On a tiny screen it gives way so that the list keeps one line. The cursor's row stays in sight.
-- The preview has the first 64 KiB of a file. If those have a NUL byte, it only says that the file is binary.
+- The preview has the first 64 KiB of a file. If those have a NUL byte, it only says that the file is binary. If a folder has replaced the file, it says that it's a folder.
 - Enter does nothing if the list is empty and nothing is marked.
 - Marked files are printed in the order they were marked. Each path starts with the folder as it was given, and one that would start with a dash or a plus gets `./` before it.
+- A printed path that now names nothing or a folder gets `pick: PATH is no longer a file` on standard error, after the screen has closed. PATH is as printed, with control characters and invalid bytes replaced. It's still printed and remembered, and the exit code is 0. A link is a file, wherever it leads. A path that can't be looked at, as in a folder that can't be read, gets no warning.
 - Without `-0`, picking a name that has a line break is an error, and prints nothing, unless the output is a terminal.
 - Names are printed byte for byte, except to a terminal, where control characters and invalid bytes are replaced.
 - If the history can't be read or saved, there's a warning and picking still works. A damaged history is never overwritten.

@@ -130,6 +130,11 @@ fn print_selection(options: Options, selection: [Text]) {
   io.write_stdout(bytes) catch e { fail Failure { message: "can't print the selection: {e}" } }
 }
 
+fn gone_warning(options: Options, path: Str) -> Text {
+  printed = output.from_working_folder(options.folder?.text(), path)
+  "{printf.replace_control_chars(printed)} is no longer a file"
+}
+
 fn report(problems: [Text]) {
   for problem in problems { Log.line("pick: {system.unquoted_line(problem)}") }
 }
@@ -188,7 +193,11 @@ fn run(options: Options) -> u8 {
   }
 
   if selection.is_empty() { return canceled_code }
+
+  // These are found first, since whatever reads the output may remove a file at once.
+  gone = selection.filter(path => tree.is_gone(top, path))
   print_selection(options, selection)
+  report(gone.map(path => gone_warning(options, path)))
 
   // The user has what they came for, so this doesn't fail the run.
   history_file.remember(folder, selection, Clock.now()) catch e {

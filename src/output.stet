@@ -10,7 +10,7 @@ pub table Terminator | byte: u8 {
 pub data AmbiguousPath { path: Text }
 
 // Returns a path that names the file from the working folder. `folder` is as the user gave it.
-fn from_working_folder(folder: Str?, path: Str) -> Text {
+pub fn from_working_folder(folder: Str?, path: Str) -> Text {
   claim result.ends_with(path)
 
   joined = match folder {

@@ -27,6 +27,7 @@ fn read_start(folder: io.Folder, path: Str) -> Preview {
   }
 
   // It may have been replaced since it was listed, and reading a pipe would freeze the screen.
+  if stat.kind is :folder { return Preview { note: "It's a folder" } }
   if stat.kind is not :file { fail folder.error(path, :not_file) }
 
   var start = List.filled(max_bytes, u8(0))

@@ -57,6 +57,11 @@ for name in ["deep"] + ["folder"] * DEPTH:
 os.close(os.open("leaf", os.O_CREAT))
 os.chdir(top)
 expect_pick("deep", "folderleaf\r", "folder/" * DEPTH + "leaf")
+
+# Though the system can't look that path up in one call either, its file hasn't gone.
+picker = start("deep")
+assert picker.finish("\r")[0] == 0 and b"pick:" not in picker.drawn
+
 write("deep/.gitignore", b"*")
 expect_pick("deep", "\x07folderleaf\r", "folder/" * DEPTH + "leaf")
 
