@@ -13,6 +13,7 @@ const page_down = "\x1b[6~"
 const up = "\x1b[A"
 const down = "\x1b[B"
 const left = "\x1b[D"
+const right = "\x1b[C"
 const ctrl_g = "\x07"
 
 fn fake_preview(path: Str) -> Preview {
@@ -280,6 +281,14 @@ test "deleting a vowel sign brings back the list from before it was typed" {
   before = listed(screen.press("क"))
   expect before.size == 2 and listed(screen.press("\u{93e}")).size == 1
   expect listed(screen.press(backspace)) == before
+}
+
+test "after a key that does nothing, Backspace still takes back just the vowel sign" {
+  (keys, query, count) =
+    each((right, "क", "1/2"), ("\x1b[3~", "क", "1/2"), (left + right, "", "2/2"))
+  var screen = Screen(["b", "क.txt"])
+  expect screen.press("क\u{93e}{keys}{backspace}").text().contains(count)
+  expect screen.app.picker.query == query
 }
 
 test "letters that are typed before a vowel sign are deleted, and the sign stays" {
