@@ -50,3 +50,68 @@ test "coloring the filters moves no letter" {
   keys = "\x1b[200~{pasted}\x1b[201~"
   expect ours(keys) == standard(keys)
 }
+
+// Beside a plain letter, these share a cell as an accent, a vowel sign and a conjunct do.
+const joining_letters = "e\u{301}क\u{93e}\u{94d}".char_list()
+
+type JoiningLetter = Int where 0 <= it < joining_letters.size
+type Typing = List<JoiningLetter> where it.size <= 4
+type StepsBack = Int where 0 <= it <= 2
+
+fn QueryInput.type_all(edit self, letters: Typing) {
+  for at in letters { _ = @handle(:key(:char(joining_letters[at]), :plain)) }
+}
+
+fn QueryInput.around_cursor(self) -> (Text, Text) { (@editor.before_cursor, @editor.after_cursor) }
+
+// What the line is after these letters, and after each Backspace from there.
+fn QueryInput.future(take self, letters: Typing) -> List<(Text, Text)> {
+  var input = self
+  input.type_all(letters)
+  var states: List<(Text, Text)> = [input.around_cursor()]
+  for _ in 0..12 {
+    _ = input.handle(:key(:backspace, :plain))
+    states.push(input.around_cursor())
+  }
+
+  states
+}
+
+fn events_besides_letters() -> List<Event> {
+  keys: List<tui.Key> = [
+    :left,
+    :right,
+    :home,
+    :end,
+    :delete,
+    :backspace,
+    :insert,
+    :page_up,
+    :function(5),
+  ]
+  all_mods: List<tui.Mods> = [:plain, :shift, :alt, :ctrl]
+  keys.flat_map(key => all_mods.map(mods => Event.key(key, mods)))
+    + "abcdefghijklmnopqrstuvwxyz_".char_list().map(letter => Event.key(:char(letter), :ctrl))
+    + [Event.paste(""), Event.paste("\n")]
+}
+
+test "a key that changes neither the text nor the cursor changes nothing that later keys do" (
+  start: Typing,
+  steps_back: StepsBack,
+  added: Typing,
+  later: Typing,
+) {
+  var input = QueryInput.new()
+  input.type_all(start)
+  for _ in 0..steps_back { _ = input.handle(:key(:left, :plain)) }
+  input.type_all(added)
+
+  expected = input.future(later)
+  for event in events_besides_letters() {
+    var pressed = copy input
+    _ = pressed.handle(event)
+    if pressed.around_cursor() == input.around_cursor() {
+      expect (event, pressed.future(later)) == (event, expected)
+    }
+  }
+}
