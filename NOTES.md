@@ -46,7 +46,7 @@
 - On the query line, filters have a color of their own, even those that have no text yet. An empty line shows the signs as its hint.
 - The count at the top is of the paths that are listed, out of all that were gathered, less the ignored ones while they're out. While they're shown, it has `+ignored` before it, even if there are none. An empty list says `No path passes the filters` if some path has the letters, and otherwise `No path has those letters`, or `No files here` if the count is out of 0.
 - `-q` or `--query` starts as if its value had been pasted, and the screen opens however many paths match. The value is the next argument, even one that starts with a dash. Without one, it's a usage error. If it's given twice, the last one counts.
-- Backspace takes back the last key typed, even an accent or a vowel sign. After a paste, another edit or a move within the query, it deletes a letter together with its accents.
+- Backspace takes back the last key typed, even an accent or a vowel sign. After a paste, another edit or a move within the query, it deletes a letter together with its accents. A key that changes neither the query's text nor my place in it is no edit or move.
 - The cursor isn't part of "the previous list". It goes to the first row whenever the query's text changes.
 - With no letters, whatever the filters, recent choices come first, from the latest back, and then the rest by name. Otherwise a tie goes to the path with fewer letters, and then follows that same order.
 - "Recently" means within 30 days. A choice is worth 40 points for an hour, 30 for a day, 20 for a week and 10 for 30 days. A letter that starts a word is worth 40.

@@ -46,13 +46,20 @@ fn QueryInput.delete_letter(edit self) {
     text = @text()
     @editor.set_text(text[..span.start], text[span.end..])
   } else {
-    _ = @editor.handle_event(:key(:backspace, :plain))
+    _ = @pass_to_editor(:key(:backspace, :plain))
   }
 }
 
+// A key that changes neither the text nor the cursor is no edit or move. So it's tried on a copy,
+// or the editor would forget where in a cell the next letter goes.
 fn QueryInput.pass_to_editor(edit self, event: Event) -> Bool {
-  is_handled = @editor.handle_event(event)
-  if is_handled { @just_typed.clear() }
+  var editor = copy @editor
+  is_handled = editor.handle_event(event)
+  if editor.before_cursor != @editor.before_cursor or editor.after_cursor != @editor.after_cursor {
+    @editor = editor
+    @just_typed.clear()
+  }
+
   is_handled
 }
 
