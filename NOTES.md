@@ -19,6 +19,7 @@
 13. Once I've pressed Esc, nothing is printed or remembered, however busy the picker is, unless it and what follows read as a special key, a click or a paste.
 14. No printed path starts with `+` or `-`.
 15. The same keys pick the same files, whether I type them during the gathering or after it.
+16. Every mark names a file that was gathered, whether that's shown or out.
 
 ## Other rules
 - The files are gathered once, while the screen is blank. The ignored ones are gathered at the first Ctrl-G, and only then, while the screen waits. Keys that are typed during either count, in order, once it's over. A signal stops either gathering, and nothing is printed.

@@ -52,6 +52,13 @@ pub type Picker {
 
   claim @cursor < @hits.size or @cursor == 0
   claim every path in @marks { @marks.count_of(path) == 1 }
+
+  // Every mark names a file that was gathered, whether that's shown or out.
+  claim every path in @marks {
+    @files.any(file => file.path == path)
+      or (@other_files is some(others) and others.any(file => file.path == path))
+  }
+
   claim every path: Text {
     @absent_marks.has(path) == (@marks.has(path) and not @files.any(file => file.path == path))
   }
