@@ -9,7 +9,7 @@
 3. When I delete a character, I get back exactly the list that I had before I typed it, even if it was a space, a sign or a backslash. If I pressed Ctrl-G in between, I get the shorter query's list with the ignored files as they are now.
 4. A file that I marked stays marked until I unmark it, even while the letters, the filters or Ctrl-G hide it.
 5. What's printed is exactly what I chose, and nothing is printed if I cancel.
-6. Having chosen a file recently never pushes it down the list, and one run never wipes out another's choices.
+6. Having chosen a file recently never pushes it down the list, and one run never wipes out another's choices. The only exception is that a choice replaces a date in the future, which may later lower that file.
 7. Shortening a row never drops a lit letter, nor any of a file name that fits a row by itself.
 8. The path that's shown below the list is always the one under the cursor, and is what Enter picks when nothing is marked.
 9. In a repository, my global ignore file hides what it hides from git, within the limits below, unless I've shown the ignored files.
@@ -34,7 +34,8 @@
 - The global ignore file and those two settings files may be links, and are read if they're within 100 MiB. A missing one is passed over in silence. One that can't be read gets one warning and is passed over, as is a settings file whose syntax git would refuse.
 - The global rules count in every repository, nested ones too, from that repository's top, and not outside a repository. A `.gitignore` counts even outside a repository, but doesn't reach into one from outside it.
 - Any `.git` makes a repository, even an empty one. If a repository above the folder is another user's, its rules above the folder are left out, with a warning. The global rules aren't that user's, so they still count.
-- If the folder that's asked for is itself ignored, the rules above it don't apply, and that includes the global ones.
+- If the folder that's asked for is itself ignored, the rules above it don't apply, and that includes the global ones. Rules inside an ignored folder still count for a folder below it that's asked for.
+- Changing a link to the folder during a run is like changing its files.
 - A link is listed, but never followed, and its preview names its target. Folders, pipes and devices aren't listed.
 - A folder or an ignore file that can't be read is reported on standard error, and the rest is listed. If that's a folder above the one that's asked for, the ignore files from there down to that one are left out. What Ctrl-G can't read is reported once, after the screen has closed, unless it was reported at the start.
 - Spaces part the query into words, and aren't looked for. Other blanks, such as a no-break space, are ordinary.
@@ -50,7 +51,7 @@
 - Backspace takes back the last key typed, even an accent or a vowel sign. After a paste, another edit or a move within the query, it deletes a letter together with its accents. A key that changes neither the query's text nor my place in it is no edit or move.
 - The cursor isn't part of "the previous list". It goes to the first row whenever the query's text changes.
 - With no letters, whatever the filters, recent choices come first, from the latest back, and then the rest by name. Otherwise a tie goes to the path with fewer letters, and then follows that same order.
-- "Recently" means within 30 days. A choice is worth 40 points for an hour, 30 for a day, 20 for a week and 10 for 30 days. A letter that starts a word is worth 40.
+- "Recently" means within 30 days. A choice is worth 40 points for an hour, 30 for a day, 20 for a week and 10 for 30 days. A letter that starts a word is worth 40. An exact name earns nothing extra.
 - A word starts after a space, a punctuation mark or a symbol, where digits start or end, and at a capital that follows or comes before a small letter, as in `fileName` and `XMLParser`.
 - A file has one date, by the clock of the run that last chose it. A date in the future counts as if it were as far in the past. The history keeps choices for good, so a date stays until history.json is deleted, though it counts for nothing after 30 days.
 - A path that's too wide loses letters that aren't lit, from the left, but its file's name only loses any if it's wider than a row by itself. If what's kept still doesn't fit, it goes on to as many more lines as it needs, each starting with `↳`. A row that's taller than the list shows only its first lines.
@@ -62,4 +63,4 @@
 - A printed path that now names nothing or a folder gets `pick: PATH is no longer a file` on standard error, after the screen has closed. PATH is as printed, with control characters and invalid bytes replaced. It's still printed and remembered, and the exit code is 0. A link is a file, wherever it leads. A path that can't be looked at, as in a folder that can't be read, gets no warning.
 - Without `-0`, picking a name that has a line break is an error, and prints nothing, unless the output is a terminal.
 - Names are printed byte for byte, except to a terminal, where control characters and invalid bytes are replaced.
-- If the history can't be read or saved, there's a warning and picking still works. A damaged history is never overwritten.
+- If the history can't be read or saved, there's a warning and picking still works. A damaged history is never overwritten. The history file can't be a link out of its folder.
