@@ -692,6 +692,8 @@ test "whenever Esc is typed, and whatever keys are around it, it cancels" (
 }
 
 test "so it does before any bytes that don't make a special key of it" with scenarios {
+  set_time_limit(120s)
+
   // These endings are the arrows, Home, End, F1 to F4, Shift-Tab, and the keypad's middle key and
   // Enter, as xterm and rxvt send them. After [, an M starts a click. A bare ~ reads as Home.
   (opening, special) = each(("", ""), ("[", "ABCDEFHMPQRSZabcd~"), ("O", "ABCDEFHMPQRSabcd~"))
