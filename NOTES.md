@@ -1,8 +1,5 @@
 # Notes
 
-## Open question
-- Should an Enter that's still waiting its turn be undone by a later Esc or Ctrl-C? Rules 13 and 15 pull apart there. Keys count in the order typed, so the Esc is too late, as it is on the screen. But Ctrl-C ends the first gathering at once, so there, and only there, it cancels even behind an Enter.
-
 ## Rules that must always hold
 1. Every path that I'm shown contains the letters that I typed, in order, and no file that contains them is left out unless it fails a filter. The letters are the query's plain words, joined in the order typed.
 2. The letters that light up are the ones that earned the path its score.
@@ -23,6 +20,7 @@
 
 ## Other rules
 - The files are gathered once, while the screen is blank. The ignored ones are gathered at the first Ctrl-G, and only then, while the screen waits. Keys that are typed during either count, in order, once it's over. A signal stops either gathering, and nothing is printed.
+- Keys count in the order typed, so an Esc behind an Enter that picks is too late. Only a Ctrl-C during the first gathering cancels behind one.
 - Ctrl-C and Ctrl-Z don't wait for the first gathering, even if the disk is stuck. If it's cut short, it reports nothing. Otherwise its warnings come after the screen has closed.
 - However the picker ends, short of SIGKILL, the terminal is left as it was.
 - Only Ctrl-G shows or hides the ignored files, and every run starts with them out. Each press keeps the query and the marks, and puts the cursor on the first row. A marked file that it hides is counted as hidden, and Enter prints it.
