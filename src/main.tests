@@ -8,10 +8,10 @@ import server/scenarios {
   HostProcess, becomes_true, main_host, read_file, run_command, start_command, write_file,
 }
 import ./model { Entry, Model }
+import ./test_helpers/keys { ctrl_c, ctrl_g, ctrl_n, ctrl_u, ctrl_w, ctrl_z, down, esc, paste }
+import ./test_helpers/samples { decoders }
 
 const history_path = "home/.local/state/pick/history.json"
-const down = "\x1b[B"
-const ctrl_g = "\x07"
 
 fn with_project(scene: fn()) {
   files: [(Str, [u8])] = [
@@ -65,19 +65,10 @@ test "a few letters find a file" with scenarios {
 
 test "marked files are printed in the order they were marked, even if hidden" with scenarios {
   with_project(() => {
-    expect finish(start(), "util\t\x15read\tzzz\r")
+    expect finish(start(), "util\t{ctrl_u}read\tzzz\r")
       == (0, "project/src/util.c\nproject/README.md\n")
   })
 }
-
-const decoders: List<Text> = [
-  "README.md",
-  "json/decoder.py",
-  "json/decoder.pyi",
-  "json/encoder.py",
-  "tests/test_decoder.py",
-  "vendor/json/decoder.c",
-]
 
 // The working folder has these files, and there's no history.
 fn with_files(paths: List<Text>, scene: fn()) {
@@ -98,7 +89,7 @@ fn whole_list(arguments: Str, keys: Str, count: Size) -> List<Text> {
 test "a starting query narrows the list, and can be added to or deleted" with scenarios {
   with_decoders(() => {
     arguments = each("-q '!vendor '", "--query '!vendor '", "-q zzz -q '!vendor '")
-    (keys, paths) = each(("", decoders[..5]), ("\x15", decoders[..]))
+    (keys, paths) = each(("", decoders[..5]), (ctrl_u, decoders[..]))
     expect whole_list(arguments, keys, paths.size) == paths
     expect finish(start(arguments), "dec\r") == (0, "json/decoder.py\n")
   })
@@ -116,7 +107,7 @@ test "the screen opens even if the starting query finds one path or none" with s
     (query, shown) = each(("readme", " 1/6"), ("zzz", " 0/6"), ("-x", "> -x"), ("''", " 6/6"))
     picker = start("-q {query}")
     expect_to_show(picker, shown)
-    expect finish(picker, "\x03") == (130, "")
+    expect finish(picker, ctrl_c) == (130, "")
   })
 }
 
@@ -153,7 +144,7 @@ test "the file under the cursor is previewed" with scenarios {
 
 test "Esc and Ctrl-C print nothing" with scenarios {
   with_project(() => {
-    expect finish(start(), "\t" + each("\x1b", "\x03")) == (130, "")
+    expect finish(start(), "\t" + each(esc, ctrl_c)) == (130, "")
   })
 }
 
@@ -169,7 +160,7 @@ test "a signal prints nothing, and the shell's screen comes back" with scenarios
 test "keys come from the terminal, even if standard input is a pipe" with scenarios {
   with_project(() => {
     picker =
-      start_command("project", piped_input: "\x03", has_piped_output: true, has_terminal: true)
+      start_command("project", piped_input: ctrl_c, has_piped_output: true, has_terminal: true)
     expect_to_show(picker, "cancel")
     expect finish(picker, "\r") == (0, "project/README.md\n")
   })
@@ -228,7 +219,7 @@ test "no outside text reaches the terminal with its control characters" with sce
     // The starting query is a filter that every path passes, so that there's a file to mark.
     picker = start_command("{top} -q '!none{texts[:starting_query]} '", has_terminal: true)
     expect_to_show(picker, "cancel")
-    picker.type_text("\t\x1b[200~{texts[:paste]}\x1b[201~")
+    picker.type_text("\t" + paste(texts[:paste]))
     expect_to_show(picker, "1 marked")
     expect finish(picker, "\r").0 == 0
     expect commands.filter(command => picker.terminal_output().contains(command)) == []
@@ -268,7 +259,7 @@ test "choices are remembered for next time, from any folder, and a cancel isn't"
     expect finish(start(), "main\r").0 == 0
     _ = tasks.sleep(1s)
     expect finish(start("project/src"), "util\r").0 == 0
-    expect finish(start(), "read\t\x03").0 == 130
+    expect finish(start(), "read\t{ctrl_c}").0 == 130
     expect listed_order() == ["util.c", "main.c", "README.md"]
   })
 }
@@ -336,12 +327,12 @@ table Pause | time: Duration {
 }
 
 // A key that follows Enter or Ctrl-C is too late to count, unless Enter had nothing to pick.
-table Ending | bytes: Str | accepts: Bool {
-  enter      | "\r\t\x03" | true
-  line_feed  | "\nb\x03"  | true
-  late_esc   | "\r\x1bb"  | true
-  ctrl_c     | "\x03\r"   | false
-  escape     | "\x1b"     | false
+table Ending | bytes: Str     | accepts: Bool {
+  enter      | "\r\t{ctrl_c}" | true
+  line_feed  | "\nb{ctrl_c}"  | true
+  late_esc   | "\r{esc}b"     | true
+  ctrl_c     | "{ctrl_c}\r"   | false
+  escape     | esc            | false
 }
 
 type Keys = List<model.Key> where it.size <= 8
@@ -452,7 +443,7 @@ test "Ctrl-G lists the ignored files among the rest, but not .git" with scenario
     expect_list(picker, "", "3/3", three)
     expect_list(picker, ctrl_g, "+ignored 7/7", seven)
     expect_list(picker, "HEAD", "+ignored 0/7", ["No path has those letters"])
-    expect finish(picker, "\x03") == (130, "")
+    expect finish(picker, ctrl_c) == (130, "")
   })
 }
 
@@ -464,7 +455,7 @@ test "Ctrl-G keeps the query, which finds and filters ignored files like any oth
     expect screen(picker).starts_with(" > main ")
     expect_list(picker, " !.swp$", "+ignored 2/7", ["src/main.ts", "build/main.js"])
     expect_list(picker, ctrl_g, "1/3", ["src/main.ts"])
-    expect finish(picker, "\x03") == (130, "")
+    expect finish(picker, ctrl_c) == (130, "")
   })
 }
 
@@ -517,7 +508,7 @@ test "Ctrl-G works where every file is ignored" with scenarios {
     expect_list(picker, "", "0/0", ["No files here"])
     expect_list(picker, ctrl_g, "+ignored 2/2", [".gitignore", "a.txt"])
     expect_list(picker, ctrl_g, "0/0", ["No files here"])
-    expect finish(picker, "\x03") == (130, "")
+    expect finish(picker, ctrl_c) == (130, "")
   })
 }
 
@@ -531,13 +522,13 @@ test "an ignored folder that can't be read is reported once, after the screen cl
   with_ignored_files(() => {
     make_unreadable(["build/secret"])
     without = start("")
-    expect finish(without, "\x03").0 == 130 and not without.terminal_output().contains("pick:")
+    expect finish(without, ctrl_c).0 == 130 and not without.terminal_output().contains("pick:")
 
     picker = start("")
     expect_list(picker, ctrl_g.repeat(3), "+ignored 7/7", seven)
     expect not picker.terminal_output().contains("secret")
 
-    (keys, code) = each(("\r", 0), ("\x1b", 130), ("\x03", 130), ("", 143))
+    (keys, code) = each(("\r", 0), (esc, 130), (ctrl_c, 130), ("", 143))
     if keys == "" { picker.signal(:term) }
     expect finish(picker, keys).0 == code
     expect picker.terminal_output().count("secret") == 1
@@ -562,7 +553,7 @@ test "keys that are typed while the ignored files are gathered count" with scena
     (keys, ending) = each(
       ("main{down}\r", (0, "build/main.js\n")),
       ("\t{ctrl_g}\t\r", (0, ".env\n.gitignore\n")),
-      ("\x03", (130, "")),
+      (ctrl_c, (130, "")),
     )
     picker = start_gathering()
     picker.type_text(keys)
@@ -587,7 +578,7 @@ test "a folder that was reported at the start isn't reported again after Ctrl-G"
     make_unreadable(["build/secret", "src/locked"])
     picker = start("")
     expect_list(picker, ctrl_g, "+ignored 7/7", seven)
-    expect finish(picker, "\x03").0 == 130
+    expect finish(picker, ctrl_c).0 == 130
     output = picker.terminal_output()
     expect output.count("src/locked") == 1 and output.count("build/secret") == 1
   })
@@ -606,7 +597,7 @@ test "whatever changes on the disk, Ctrl-G loses and repeats no file, and gather
     write_file("build/too_late.js", "")
     expect_list(picker, ctrl_g, "3/3", three)
     expect_list(picker, ctrl_g, "+ignored 8/8", eight)
-    expect finish(picker, "\x03") == (130, "")
+    expect finish(picker, ctrl_c) == (130, "")
   })
 }
 
@@ -626,7 +617,7 @@ test "Ctrl-G ranks by the start of the run, though time passes and another run c
       ["notes.txt"] + seven.filter(path => path != "notes.txt"),
     )
     expect_list(picker, ctrl_g, "3/3", ["notes.txt", ".gitignore", "src/main.ts"])
-    expect finish(picker, "\x03") == (130, "")
+    expect finish(picker, ctrl_c) == (130, "")
   })
 }
 
@@ -645,13 +636,13 @@ fn expect_to_cancel(picker: HostProcess, keys: Str) {
 
 test "Esc cancels, though other keys arrive with it" with scenarios {
   with_files(["a.txt", "b.txt", "tools.txt"], () => {
-    expect_to_cancel(start(""), "\x1b" + each("ls\r", "\x03", "\r"))
+    expect_to_cancel(start(""), esc + each("ls\r", ctrl_c, "\r"))
   })
 }
 
 test "an arrow or an edit that arrives with Enter still picks" with scenarios {
   with_files(["a.txt", "b.txt", "tools.txt"], () => {
-    expect finish(start(""), each("{down}\r", "zzz\x17b\r")) == (0, "b.txt\n")
+    expect finish(start(""), each("{down}\r", "zzz{ctrl_w}b\r")) == (0, "b.txt\n")
   })
 }
 
@@ -675,7 +666,7 @@ fn start_at(timing: Timing) -> HostProcess {
 
 fn expect_esc_to_cancel(timing: Timing, earlier: Str, later: Str) {
   picker = start_at(timing)
-  picker.type_text("{earlier}\x1b{later}\r")
+  picker.type_text("{earlier}{esc}{later}\r")
   resume_disk()
   expect_to_cancel(picker, "")
 }
@@ -717,7 +708,7 @@ test "a special key, a click or a paste doesn't cancel, even if it arrives in tw
     "\x1b[1;5E",
     "\x1b[42~",
     "\x1b[<0;4;3M",
-    "\x1b[200~\x1b\x03\r\x1b[201~",
+    paste("{esc}{ctrl_c}\r")[..],
   )
   timing = each(Timing.all)
   with_ignored_files(() => {
@@ -755,7 +746,7 @@ test "the same keys pick the same files, during the first gathering or after it"
   with_ignored_files(() => {
     [early, late] = [Timing.first_gathering, Timing.on_screen].map(timing => {
       picker = start_at(timing)
-      picker.type_text("\t{model.bytes(keys)}\r\x1b")
+      picker.type_text("\t{model.bytes(keys)}\r{esc}")
       resume_disk()
       outcome = finish(picker, "")
       _ = main_host().edit_disk(disk => disk.files.swap_remove(saved_choices))
@@ -769,7 +760,7 @@ test "the same keys pick the same files, during the first gathering or after it"
 test "no key is lost or split, however many are waiting" with scenarios {
   with_ignored_files(() => {
     picker = start_at(:first_gathering)
-    picker.type_text("\x0e".repeat(each(0..3)) + down.repeat(3000) + "\r")
+    picker.type_text(ctrl_n.repeat(each(0..3)) + down.repeat(3000) + "\r")
     resume_disk()
     expect finish(picker, "") == (0, "src/main.ts\n")
   })
@@ -779,7 +770,7 @@ test "Ctrl-C ends the first gathering, though the disk is stuck and other keys a
     with scenarios {
   with_ignored_files(() => {
     picker = start_at(:first_gathering)
-    expect_to_cancel(picker, each("", "main\r", "\x1b", "\x1b[") + "\x03")
+    expect_to_cancel(picker, each("", "main\r", esc, "\x1b[") + ctrl_c)
   })
 }
 
@@ -787,7 +778,7 @@ test "Ctrl-Z gives the terminal back during the first gathering, and only once" 
   with_ignored_files(() => {
     leave_screen = "\x1b[?1049l"
     picker = start_at(:first_gathering)
-    picker.type_text("ma\x1a")
+    picker.type_text("ma{ctrl_z}")
     expect becomes_true(1s, () => picker.terminal_output().contains(leave_screen))
 
     picker.signal(:cont)
@@ -812,7 +803,7 @@ test "every warning of the first gathering can be read afterwards" with scenario
   with_ignored_files(() => {
     make_unreadable(List.filled_by(200, number => "locked/{number.zero_pad(3)}"))
     picker = start("")
-    _ = finish(picker, each("\r", "\x1b", "\x03"))
+    _ = finish(picker, each("\r", esc, ctrl_c))
     expect picker.terminal_output().count("pick: can't read locked/") == 200
     expect screen(picker).contains("pick: can't read locked/199: access is denied")
   })
@@ -913,7 +904,7 @@ test "a file that isn't printed, or only can't be looked at, gets no such warnin
     picker = start("")
     replace_on_disk("a", :nothing)
     make_unreadable(["b"])
-    _ = finish(picker, each("\t\x1b", "\t\x03", "c\r"))
+    _ = finish(picker, each("\t{esc}", "\t{ctrl_c}", "c\r"))
     expect picker.exit_code() is not none and warnings(picker) == []
   })
 }

@@ -1,6 +1,7 @@
 // A slow, plain picker, written from NOTES.md and README.md, for tests that press the real keys.
 // It shares no code with the program, so that one slip can't change both.
 import random
+import ./test_helpers/keys as key_bytes
 
 // With so few letters, most queries find several paths, in several ways.
 pub table Letter | char: Char | small: Char {
@@ -23,19 +24,19 @@ pub table Letter | char: Char | small: Char {
 pub type Key = letter(Letter) | control(Control)
 
 pub table Control | bytes: Str {
-  backspace       | "\x7f"
-  ctrl_u          | "\x15"
-  ctrl_g          | "\x07"
-  left            | "\x1b[D"
-  right           | "\x1b[C"
-  up              | "\x1b[A"
-  down            | "\x1b[B"
-  ctrl_p          | "\x10"
-  ctrl_n          | "\x0e"
+  backspace       | key_bytes.backspace
+  ctrl_u          | key_bytes.ctrl_u
+  ctrl_g          | key_bytes.ctrl_g
+  left            | key_bytes.left
+  right           | key_bytes.right
+  up              | key_bytes.up
+  down            | key_bytes.down
+  ctrl_p          | key_bytes.ctrl_p
+  ctrl_n          | key_bytes.ctrl_n
   tab             | "\t"
-  shift_tab       | "\x1b[Z"
-  shift_up        | "\x1b[1;2A"
-  shift_down      | "\x1b[1;2B"
+  shift_tab       | key_bytes.shift_tab
+  shift_up        | key_bytes.shift_up
+  shift_down      | key_bytes.shift_down
 }
 
 pub fn Key.bytes(self) -> Text {

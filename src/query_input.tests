@@ -1,4 +1,6 @@
 import extra/term_ui as ui
+import ./test_helpers/keys { backspace, ctrl_a, esc, left, paste }
+import ./test_helpers/samples { joining_letters }
 
 // Each returns the text, what's drawn and where the cursor is, after these keys.
 fn ours(keys: Str) -> (Text, Text, (Int, Int)?) {
@@ -23,7 +25,7 @@ fn standard(keys: Str) -> (Text, Text, (Int, Int)?) {
 }
 
 test "with plain letters, every key and a paste do what they do in term_ui's own input" {
-  var keys: List<Text> = ["\x7f", "\x1b\x7f", "\x1b\r", "\x1b[200~a\tb\r\nc\r\rd\x01\n\n\x1b[201~"]
+  var keys: List<Text> = [backspace, esc + backspace, esc + "\r", paste("a\tb\r\nc\r\rd\x01\n\n")]
   for name in ["A", "B", "C", "D", "F", "H", "3~", "5~", "1;2A", "1;5C", "1;5D"] {
     keys.push("\x1b[{name}")
   }
@@ -33,7 +35,7 @@ test "with plain letters, every key and a paste do what they do in term_ui's own
   }
 
   for key in keys {
-    typed = "one two 語x\x1b[D\x1b[Dy{key}\x7fz"
+    typed = "one two 語x{left}{left}y{key}{backspace}z"
     expect (key, ours(typed)) == (key, standard(typed))
   }
 }
@@ -41,20 +43,19 @@ test "with plain letters, every key and a paste do what they do in term_ui's own
 test "a long query is scrolled to the cursor" {
   query = "0123456789".repeat(3)
   expect ours(query) == (query, query[11..], (19, 0))
-  expect ours(query + "\x01") == (query, query[..20], (0, 0))
+  expect ours(query + ctrl_a) == (query, query[..20], (0, 0))
 }
 
 test "coloring the filters moves no letter" {
   pasted =
     each("a !b\tc ^d\te", "a \u{301}b$ c", "a \u{93e}b$ c", "!a\u{600} b", "!語 ".repeat(9) + "xy")
-  keys = "\x1b[200~{pasted}\x1b[201~"
+  keys = paste(pasted)
   expect ours(keys) == standard(keys)
 }
 
-// Beside a plain letter, these share a cell as an accent, a vowel sign and a conjunct do.
-const joining_letters = "e\u{301}क\u{93e}\u{94d}".char_list()
-
-type JoiningLetter = Int where 0 <= it < joining_letters.size
+// The first five are enough for an accent, a vowel sign and a conjunct, and with so few they often
+// meet.
+type JoiningLetter = Int where 0 <= it < 5
 type Typing = List<JoiningLetter> where it.size <= 4
 type StepsBack = Int where 0 <= it <= 2
 

@@ -2,19 +2,13 @@ import random
 import system
 import unicode
 import ./model { Entry, Key, Letter, Model }
+import ./test_helpers/keys {
+  backspace, ctrl_g, ctrl_h, ctrl_n, ctrl_p, ctrl_w, delete, down, left, page_down, page_up, paste,
+  right, shift_down, shift_tab, shift_up, up,
+}
+import ./test_helpers/samples { decoders, joining_letters }
 
-const backspace = "\x7f"
 const scrollbar = "┃"
-const shift_tab = "\x1b[Z"
-const shift_up = "\x1b[1;2A"
-const shift_down = "\x1b[1;2B"
-const page_up = "\x1b[5~"
-const page_down = "\x1b[6~"
-const up = "\x1b[A"
-const down = "\x1b[B"
-const left = "\x1b[D"
-const right = "\x1b[C"
-const ctrl_g = "\x07"
 
 fn fake_preview(path: Str) -> Preview {
   Preview {
@@ -64,7 +58,7 @@ fn is_lit(style: Style) -> Bool { style.color == path_row.lit_style.color }
 
 test "the arrows, Ctrl-P and Ctrl-N move the cursor, which stops at the ends" {
   var screen = Screen(["one", "two"])
-  (previous, next) = each((up, down), ("\x10", "\x0e"))
+  (previous, next) = each((up, down), (ctrl_p, ctrl_n))
   expect ui.highlighted_text(screen.press(previous)).contains("one")
   expect ui.highlighted_text(screen.press(next + next)).contains("two")
   expect screen.app.picker.selection() == ["two"]
@@ -92,15 +86,6 @@ test "typing narrows the list and lights the letters, and deleting brings it bac
   expect listed(screen.press("z")) == ["No path has those letters"]
   expect listed(screen.press(backspace.repeat(3))) == before
 }
-
-const decoders: List<Text> = [
-  "README.md",
-  "json/decoder.py",
-  "json/decoder.pyi",
-  "json/encoder.py",
-  "tests/test_decoder.py",
-  "vendor/json/decoder.c",
-]
 
 const odd_names: List<Text> = ["!todo.txt", "my notes.txt", "mynotes.txt", "users.$id.tsx"]
 
@@ -218,7 +203,7 @@ test "a starting query is taken as a paste is, and Backspace then deletes the sa
   query = each("", "!vendor ", "a\tb\r\nc\x01\x7f\u{9b}\n", "de\u{301}")
   var started = Screen(decoders), pasted = Screen(decoders)
   started.app.paste(query)
-  _ = pasted.press("\x1b[200~{query}\x1b[201~")
+  _ = pasted.press(paste(query))
   for keys in ["", backspace, "c"] {
     expect started.press(keys).runs() == pasted.press(keys).runs()
     expect started.app.picker.query == pasted.app.picker.query
@@ -272,8 +257,8 @@ test "Page Up goes back as far as Page Down went" {
 test "Ctrl-W deletes a word, and Backspace a pasted letter along with its accents" {
   var screen = Screen(["a b", "a ce\u{301}"])
   before = listed(screen.press("a "))
-  expect listed(screen.press("\x1b[200~ce\u{301}\x1b[201~")) == ["[a] [c\u{e9}]"]
-  expect listed(screen.press(each("\x17", backspace + backspace))) == before
+  expect listed(screen.press(paste("ce\u{301}"))) == ["[a] [c\u{e9}]"]
+  expect listed(screen.press(each(ctrl_w, backspace + backspace))) == before
 }
 
 test "deleting a vowel sign brings back the list from before it was typed" {
@@ -284,8 +269,7 @@ test "deleting a vowel sign brings back the list from before it was typed" {
 }
 
 test "after a key that does nothing, Backspace still takes back just the vowel sign" {
-  (keys, query, count) =
-    each((right, "क", "1/2"), ("\x1b[3~", "क", "1/2"), (left + right, "", "2/2"))
+  (keys, query, count) = each((right, "क", "1/2"), (delete, "क", "1/2"), (left + right, "", "2/2"))
   var screen = Screen(["b", "क.txt"])
   expect screen.press("क\u{93e}{keys}{backspace}").text().contains(count)
   expect screen.app.picker.query == query
@@ -296,10 +280,6 @@ test "letters that are typed before a vowel sign are deleted, and the sign stays
   _ = screen.press("\u{93e}{left}ek{backspace}")
   expect screen.app.picker.query == "e\u{93e}"
 }
-
-// Beside a plain letter, these share a cell in each way that Unicode has: an accent, a vowel sign,
-// a conjunct, a Korean syllable, a flag and joined emoji.
-const joining_letters = "e\u{301}क\u{93e}\u{94d}\u{1112}\u{1161}\u{1f1e9}👩\u{200d}".char_list()
 
 type JoiningLetter = Int where 0 <= it < joining_letters.size
 type Typing = List<JoiningLetter> where it.size <= 5
@@ -317,9 +297,9 @@ test "whatever is typed, wherever in the query, each Backspace takes back one ke
     _ = screen.press("{joining_letters[at]}")
   }
 
-  delete = each(backspace, "\x08", down + "\t" + backspace)
+  deletion = each(backspace, ctrl_h, down + "\t" + backspace)
   for query in reverse queries {
-    _ = screen.press(delete)
+    _ = screen.press(deletion)
     expect screen.app.picker.query == query
   }
 }
