@@ -8,6 +8,7 @@ import server/scenarios {
   HostProcess, becomes_true, main_host, read_file, run_command, start_command, write_file,
 }
 import ./model { Entry, Model }
+import ./test_helpers/frames { listed, top_line }
 import ./test_helpers/keys { ctrl_c, ctrl_g, ctrl_n, ctrl_u, ctrl_w, ctrl_z, down, esc, paste }
 import ./test_helpers/samples { decoders }
 
@@ -24,11 +25,13 @@ fn with_project(scene: fn()) {
   scenarios.run(main, autostart: false, settings: ["HOME=home"], files: files, scene)
 }
 
-fn screen(picker: HostProcess) -> Text {
+fn frame(picker: HostProcess) -> tui.Frame {
   var pane = tui.Pane.new(80, 24, 0)
   _ = pane.push(picker.terminal_output().bytes)
-  pane.frame(0).text()
+  pane.frame(0)
 }
+
+fn screen(picker: HostProcess) -> Text { frame(picker).text() }
 
 fn expect_to_show(picker: HostProcess, text: Str) {
   expect becomes_true(5s, () => screen(picker).contains(text))
@@ -426,15 +429,13 @@ fn with_ignored_files(scene: fn()) {
   })
 }
 
-// Types the keys, and waits for these rows and for a top line that ends with just this count.
+// Types the keys, and waits for these rows, with their lit letters in brackets, and for a top line
+// that ends with just this count.
 fn expect_list(picker: HostProcess, keys: Str, count: Str, rows: List<Text>) {
   picker.type_text(keys)
   expect_to_show(picker, "  {count}")
-  text = screen(picker)
-  lines = text.lines()
-  expect lines[0].trim_end().ends_with("  {count}")
-  inside = lines.filter_map(line => line.split_text("│").get(1))
-  expect inside.filter(row => not row.is_blank()).map(row => copy row.trim()) == rows
+  expect top_line(frame(picker)).ends_with("  {count}")
+  expect listed(frame(picker)) == rows
 }
 
 test "Ctrl-G lists the ignored files among the rest, but not .git" with scenarios {
@@ -450,11 +451,13 @@ test "Ctrl-G lists the ignored files among the rest, but not .git" with scenario
 test "Ctrl-G keeps the query, which finds and filters ignored files like any other" with scenarios {
   with_ignored_files(() => {
     picker = start("")
-    expect_list(picker, "main", "1/3", ["src/main.ts"])
-    expect_list(picker, ctrl_g, "+ignored 3/7", ["src/main.ts", "build/main.js", "src/main.swp"])
+    expect_list(picker, "main", "1/3", ["src/[main].ts"])
+    expect_list(picker, ctrl_g, "+ignored 3/7", [
+      "src/[main].ts", "build/[main].js", "src/[main].swp",
+    ])
     expect screen(picker).starts_with(" > main ")
-    expect_list(picker, " !.swp$", "+ignored 2/7", ["src/main.ts", "build/main.js"])
-    expect_list(picker, ctrl_g, "1/3", ["src/main.ts"])
+    expect_list(picker, " !.swp$", "+ignored 2/7", ["src/[main].ts", "build/[main].js"])
+    expect_list(picker, ctrl_g, "1/3", ["src/[main].ts"])
     expect finish(picker, ctrl_c) == (130, "")
   })
 }
@@ -464,7 +467,7 @@ test "an ignored file is previewed, printed and remembered, but the next run sta
   with_ignored_files(() => {
     picker = start("")
     expect_list(picker, "env", "0/3", ["No path has those letters"])
-    expect_list(picker, ctrl_g, "+ignored 1/7", [".env"])
+    expect_list(picker, ctrl_g, "+ignored 1/7", [".[env]"])
     expect_to_show(picker, "<inside .env>")
     expect finish(picker, "\r") == (0, ".env\n")
 

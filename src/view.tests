@@ -2,13 +2,12 @@ import random
 import system
 import unicode
 import ./model { Entry, Key, Letter, Model }
+import ./test_helpers/frames { below_list, is_lit, list_lines, listed, top_line }
 import ./test_helpers/keys {
   backspace, ctrl_g, ctrl_h, ctrl_n, ctrl_p, ctrl_w, delete, down, left, page_down, page_up, paste,
   right, shift_down, shift_tab, shift_up, up,
 }
 import ./test_helpers/samples { decoders, joining_letters }
-
-const scrollbar = "┃"
 
 fn fake_preview(path: Str) -> Preview {
   Preview {
@@ -41,20 +40,6 @@ fn Screen.press(edit self, keys: Str) -> tui.Frame {
     })
   })
 }
-
-// Returns the rows inside the list's border, with the lit letters in brackets.
-fn listed(frame: tui.Frame) -> List<Text> {
-  var rows = List<Text>()
-  for runs in frame.runs() {
-    line = runs.map(run => if is_lit(run.style) { "[{run.text}]" } else { run.text }).join("")
-    inside = line.replace(scrollbar, "").split_text("│").get(1) else continue
-    if not inside.is_blank() { rows.push(inside.trim()) }
-  }
-
-  rows
-}
-
-fn is_lit(style: Style) -> Bool { style.color == path_row.lit_style.color }
 
 test "the arrows, Ctrl-P and Ctrl-N move the cursor, which stops at the ends" {
   var screen = Screen(["one", "two"])
@@ -337,8 +322,6 @@ test "however a name's and a query's letters are spelled, the same rows and lett
   }
 }
 
-fn top_line(frame: tui.Frame) -> Text { frame.text().lines()[0].trim() }
-
 test "Ctrl-G shows and hides the ignored files, and only the first press gathers them" {
   var screen = Screen(["a.o", "b.c", "c.o"], ignored: ["a.o", "c.o"])
   expect listed(screen.press(".")) == ["b[.]c"] and screen.load_count == 0
@@ -441,13 +424,6 @@ test "a row that's taller than the list shows its first lines, and can be passed
   var screen = Screen(["1/{templates}", "2/{templates}"], size: (24, 8))
   expect listed(screen.press(templates)) == ["1/[servi]", "↳ [ces/bil]"]
   expect listed(screen.press(down)) == ["2/[servi]", "↳ [ces/bil]"]
-}
-
-// Returns the lines between the panels and the key help.
-fn below_list(frame: tui.Frame) -> List<Text> {
-  lines = frame.runs().map(runs => runs.map(run => run.text).join(""))
-  border = lines.find_last_where(line => line.starts_with("╰")) else panic("there are no panels")
-  lines[border + 1..frame.rows - 1].map(line => copy line.trim_end())
 }
 
 test "the whole path under the cursor is below the list, where rows look the same" {
@@ -591,22 +567,6 @@ test "so it is as the cursor passes short and long paths, which change the list'
 // One of the list's rows, as a user sees it.
 data SeenRow { path: Text, lit: List<Int>, is_marked: Bool, has_cursor: Bool }
 
-// Returns the letters of each line inside the list's border, up to the last that isn't blank.
-fn list_lines(frame: tui.Frame) -> List<List<(Char, Style)>> {
-  var lines = List<List<(Char, Style)>>()
-  for runs in frame.runs() {
-    cells = runs.flat_map(run => run.text.char_list().map(letter => (letter, run.style)))
-    if cells.first()?.0 != '│' { continue }
-
-    inside = cells[1..]
-    end = inside.find_where(cell => cell.0 is '│' | '┃') else inside.size
-    last = inside[..end].find_last_where(cell => cell.0 != ' ') else continue
-    lines.push(copy inside[..=last])
-  }
-
-  lines
-}
-
 fn seen_rows(frame: tui.Frame) -> List<SeenRow> {
   list_lines(frame).map(line => {
     cells = line[2..]
@@ -619,7 +579,7 @@ fn seen_rows(frame: tui.Frame) -> List<SeenRow> {
   })
 }
 
-fn expect_list(frame: tui.Frame, expected: Model) {
+fn expect_list_like_model(frame: tui.Frame, expected: Model) {
   paths = expected.rows()
   if paths.is_empty() {
     expect listed(frame) == [expected.message()]
@@ -648,7 +608,7 @@ fn expect_list(frame: tui.Frame, expected: Model) {
   expect frame.text().contains("<{paths[expected.cursor]}> says")
 }
 
-fn expect_top_and_bottom(frame: tui.Frame, expected: Model) {
+fn expect_top_and_bottom_like_model(frame: tui.Frame, expected: Model) {
   paths = expected.rows()
   text = frame.text()
   lines = text.lines()
@@ -675,8 +635,8 @@ type Steps = List<Step> where it.size <= 30
 fn Screen.press_and_compare(edit self, edit expected: Model, key: Key) -> tui.Frame {
   expected.press(key)
   frame = @press(key.bytes())
-  expect_list(frame, expected)
-  expect_top_and_bottom(frame, expected)
+  expect_list_like_model(frame, expected)
+  expect_top_and_bottom_like_model(frame, expected)
   frame
 }
 
@@ -705,7 +665,7 @@ fn expect_screens_like_model(files: Files, ignored: Files, height: Height, steps
     all_files: as_files(expected.files),
   }
 
-  expect_list(screen.press(""), expected)
+  expect_list_like_model(screen.press(""), expected)
   for step in steps {
     match step {
       :press(key) => _ = screen.press_and_compare(edit expected, key)
@@ -718,7 +678,7 @@ fn expect_screens_like_model(files: Files, ignored: Files, height: Height, steps
       }
       :resize(rows) => {
         screen.session.resize((80, rows))
-        expect_list(screen.press(""), expected)
+        expect_list_like_model(screen.press(""), expected)
       }
     }
   }
