@@ -12,18 +12,40 @@ import ./test_helpers/frames { listed, top_line }
 import ./test_helpers/keys { ctrl_c, ctrl_g, ctrl_n, ctrl_u, ctrl_w, ctrl_z, down, esc, paste }
 import ./test_helpers/samples { decoders }
 
-const history_path = "home/.local/state/pick/history.json"
+const history_path = "/home/.local/state/pick/history.json"
 
-fn with_project(scene: fn()) {
-  files: [(Str, [u8])] = [
-    ("project/.git/info/exclude", "*.o"),
-    ("project/A.o", ""),
-    ("project/README.md", "Read me first"),
-    ("project/src/main.c", "int main;"),
-    ("project/src/util.c", "int util;"),
-  ]
-  scenarios.run(main, autostart: false, settings: ["HOME=home"], files: files, scene)
+// Each file's path and contents.
+type Files = List<(Text, Text)>
+
+// Runs the scene on a machine that has these files, and no history.
+fn with_files(files: Files, settings: [Str] = ["HOME=/home"], scene: fn()) {
+  on_disk: List<(Str, [u8])> = files.map(((path, contents)) => (path[..], contents.bytes))
+  scenarios.run(main, autostart: false, settings: settings, files: on_disk, scene)
 }
+
+fn empty_files(paths: List<Text>) -> Files { paths.map(path => (path, "")) }
+
+const project: Files = [
+  ("project/.git/info/exclude", "*.o"),
+  ("project/A.o", ""),
+  ("project/README.md", "Read me first"),
+  ("project/src/main.c", "int main;"),
+  ("project/src/util.c", "int util;"),
+]
+
+// The working folder is a repository, in which each kind of rule hides some of seven files.
+const ignoring_project: Files = [
+  ("/home/.config/git/ignore", "*.swp"),
+  (".git/HEAD", ""),
+  (".git/info/exclude", "*.log"),
+  (".env", "<inside .env>"),
+  (".gitignore", ".env\nbuild/\n"),
+  ("build/main.js", ""),
+  ("debug.log", ""),
+  ("notes.txt", ""),
+  ("src/main.swp", ""),
+  ("src/main.ts", ""),
+]
 
 fn frame(picker: HostProcess) -> tui.Frame {
   var pane = tui.Pane.new(80, 24, 0)
@@ -50,7 +72,7 @@ fn finish(picker: HostProcess, keys: Str) -> (Int?, Text) {
 }
 
 test "Enter prints the path under the cursor, as seen from the working folder" with scenarios {
-  with_project(() => {
+  with_files(project, () => {
     (arguments, printed) = each(
       ("project", "project/src/main.c\n"),
       ("", "project/src/main.c\n"),
@@ -61,25 +83,17 @@ test "Enter prints the path under the cursor, as seen from the working folder" w
 }
 
 test "a few letters find a file" with scenarios {
-  with_project(() => {
+  with_files(project, () => {
     expect finish(start(), "utc\r") == (0, "project/src/util.c\n")
   })
 }
 
 test "marked files are printed in the order they were marked, even if hidden" with scenarios {
-  with_project(() => {
+  with_files(project, () => {
     expect finish(start(), "util\t{ctrl_u}read\tzzz\r")
       == (0, "project/src/util.c\nproject/README.md\n")
   })
 }
-
-// The working folder has these files, and there's no history.
-fn with_files(paths: List<Text>, scene: fn()) {
-  files: List<(Str, [u8])> = paths.map(path => (path[..], "".bytes))
-  scenarios.run(main, autostart: false, settings: ["XDG_STATE_HOME=/state"], files: files, scene)
-}
-
-fn with_decoders(scene: fn()) { with_files(decoders, scene) }
 
 // Marks every row, to have the whole list printed.
 fn whole_list(arguments: Str, keys: Str, count: Size) -> List<Text> {
@@ -90,7 +104,7 @@ fn whole_list(arguments: Str, keys: Str, count: Size) -> List<Text> {
 }
 
 test "a starting query narrows the list, and can be added to or deleted" with scenarios {
-  with_decoders(() => {
+  with_files(empty_files(decoders), () => {
     arguments = each("-q '!vendor '", "--query '!vendor '", "-q zzz -q '!vendor '")
     (keys, paths) = each(("", decoders[..5]), (ctrl_u, decoders[..]))
     expect whole_list(arguments, keys, paths.size) == paths
@@ -99,14 +113,14 @@ test "a starting query narrows the list, and can be added to or deleted" with sc
 }
 
 test "filters look at the path relative to the folder" with scenarios {
-  with_decoders(() => {
+  with_files(empty_files(decoders), () => {
     expect whole_list(each("-q '^json' vendor", "-q '!vendor' vendor"), "", 1)
       == ["vendor/json/decoder.c"]
   })
 }
 
 test "the screen opens even if the starting query finds one path or none" with scenarios {
-  with_decoders(() => {
+  with_files(empty_files(decoders), () => {
     (query, shown) = each(("readme", " 1/6"), ("zzz", " 0/6"), ("-x", "> -x"), ("''", " 6/6"))
     picker = start("-q {query}")
     expect_to_show(picker, shown)
@@ -115,14 +129,14 @@ test "the screen opens even if the starting query finds one path or none" with s
 }
 
 test "-q without a value is a usage error" with scenarios {
-  with_decoders(() => {
+  with_files(empty_files(decoders), () => {
     result = run_command(each("-q", "--query", "json -q"))
     expect result.exit_code == 2 and result.stdout == "" and result.stderr.contains("needs a value")
   })
 }
 
 test "with filters but no letters, a recent choice comes first" with scenarios {
-  with_decoders(() => {
+  with_files(empty_files(decoders), () => {
     expect finish(start(""), "encoder\r") == (0, "json/encoder.py\n")
     _ = tasks.sleep(1m)
     expect whole_list("", "^json !.pyi$", 2) == ["json/encoder.py", "json/decoder.py"]
@@ -130,13 +144,13 @@ test "with filters but no letters, a recent choice comes first" with scenarios {
 }
 
 test "a mark that a filter hides is printed" with scenarios {
-  with_decoders(() => {
+  with_files(empty_files(decoders), () => {
     expect finish(start(""), "dec\t !vendor\t\r") == (0, "vendor/json/decoder.c\njson/decoder.py\n")
   })
 }
 
 test "the file under the cursor is previewed" with scenarios {
-  with_project(() => {
+  with_files(project, () => {
     picker = start()
     expect_to_show(picker, "Read me first")
     picker.type_text("util")
@@ -146,13 +160,13 @@ test "the file under the cursor is previewed" with scenarios {
 }
 
 test "Esc and Ctrl-C print nothing" with scenarios {
-  with_project(() => {
+  with_files(project, () => {
     expect finish(start(), "\t" + each(esc, ctrl_c)) == (130, "")
   })
 }
 
 test "a signal prints nothing, and the shell's screen comes back" with scenarios {
-  with_project(() => {
+  with_files(project, () => {
     picker = start()
     picker.signal(:term)
     expect picker.wait_for_exit(5s) == 143 and picker.stdout() == ""
@@ -161,7 +175,7 @@ test "a signal prints nothing, and the shell's screen comes back" with scenarios
 }
 
 test "keys come from the terminal, even if standard input is a pipe" with scenarios {
-  with_project(() => {
+  with_files(project, () => {
     picker =
       start_command("project", piped_input: ctrl_c, has_piped_output: true, has_terminal: true)
     expect_to_show(picker, "cancel")
@@ -170,7 +184,7 @@ test "keys come from the terminal, even if standard input is a pipe" with scenar
 }
 
 test "a name with a line break is only printed with -0" with scenarios {
-  with_project(() => {
+  with_files(project, () => {
     write_file("odd/a\nb", "")
     expect finish(start("odd"), "\r") == (2, "")
     expect finish(start("odd -0"), "\r") == (0, "odd/a\nb\0")
@@ -178,7 +192,7 @@ test "a name with a line break is only printed with -0" with scenarios {
 }
 
 test "a name can't send commands to the terminal" with scenarios {
-  with_project(() => {
+  with_files(project, () => {
     write_file("odd/a\x1b]0;title\x07", "")
     picker = start_command("odd", has_terminal: true)
     expect_to_show(picker, "cancel")
@@ -187,7 +201,7 @@ test "a name can't send commands to the terminal" with scenarios {
 }
 
 test "nor can the name of the folder that was asked for" with scenarios {
-  with_project(() => {
+  with_files(project, () => {
     write_file("odd\x1b]0;title\x07/a", "")
     picker = start_command("odd\x1b]0;title\x07", has_terminal: true)
     expect_to_show(picker, "cancel")
@@ -212,11 +226,11 @@ test "no outside text reaches the terminal with its control characters" with sce
   commands = controls.map(control => "{control}Q")
   texts = Map.of(Source.all, one => (one, if one == source { commands.join("") } else { "x" }))
 
-  with_project(() => {
+  with_files(project, () => {
     top = "odd{texts[:given_folder]}"
     write_file("{top}/a{texts[:subfolder]}/b{texts[:file_name]}", texts[:contents])
     write_file("{top}/c{texts[:warning]}/.gitignore/is_a_folder", "")
-    write_file("home/.gitconfig", "[core]\nexcludesFile = ~{texts[:git_setting]}")
+    write_file("/home/.gitconfig", "[core]\nexcludesFile = ~{texts[:git_setting]}")
     write_file(history_path, "\{\"chosen_at\":\{\"{texts[:history]}\":0}}")
 
     // The starting query is a filter that every path passes, so that there's a file to mark.
@@ -231,11 +245,11 @@ test "no outside text reaches the terminal with its control characters" with sce
 
 test "the global ignore file hides files, and picking works even if it can't be read"
     with scenarios {
-  with_project(() => {
-    write_file("home/.config/git/ignore", "*.md")
+  with_files(project, () => {
+    write_file("/home/.config/git/ignore", "*.md")
     expect finish(start(), "\r") == (0, "project/src/main.c\n")
 
-    write_file("home/.gitconfig", "[core]\nexcludesFile = ~/.config")
+    write_file("/home/.gitconfig", "[core]\nexcludesFile = ~/.config")
     picker = start()
     expect finish(picker, "read\r") == (0, "project/README.md\n")
     expect picker.terminal_output().contains("pick: can't read the ignore rules")
@@ -244,7 +258,7 @@ test "the global ignore file hides files, and picking works even if it can't be 
 }
 
 test "a missing folder or terminal is an error" with scenarios {
-  with_project(() => {
+  with_files(project, () => {
     missing = run_command("nowhere")
     expect missing.exit_code == 2 and missing.stderr.contains("no such file or folder")
     detached = run_command("project")
@@ -258,7 +272,7 @@ fn listed_order() -> List<Text> {
 }
 
 test "choices are remembered for next time, from any folder, and a cancel isn't" with scenarios {
-  with_project(() => {
+  with_files(project, () => {
     expect finish(start(), "main\r").0 == 0
     _ = tasks.sleep(1s)
     expect finish(start("project/src"), "util\r").0 == 0
@@ -267,8 +281,32 @@ test "choices are remembered for next time, from any folder, and a cancel isn't"
   })
 }
 
+test "the history and the global ignore file are under the XDG folders, or else under HOME"
+    with scenarios {
+  (settings, config, state) = each(
+    ("HOME=home", "home/.config", "home/.local/state"),
+    ("XDG_CONFIG_HOME=/config XDG_STATE_HOME=/state", "/config", "/state"),
+  )
+  with_files(project, settings.words().list(), () => {
+    write_file("{config}/git/ignore", "*.md")
+    expect finish(start(), "util\r") == (0, "project/src/util.c\n")
+    expect read_file("{state}/pick/history.json") is not none
+
+    picker = start()
+    expect_list(picker, "", "2/2", ["src/util.c", "src/main.c"])
+    expect finish(picker, ctrl_c) == (130, "") and warnings(picker) == []
+  })
+}
+
+test "with XDG_STATE_HOME set, a run needs no home folder" with scenarios {
+  with_files(project, ["XDG_STATE_HOME=/state"], () => {
+    picker = start()
+    expect finish(picker, "\r") == (0, "project/README.md\n") and warnings(picker) == []
+  })
+}
+
 test "pickers that finish at the same time keep each other's choices" with scenarios {
-  with_project(() => {
+  with_files(project, () => {
     pickers = [(start(), "main\r"), (start(), "util\r")]
     simulate(only: [], () => {
       // Longer delays can add up to the 5 s that `finish` waits, or that a picker waits its turn.
@@ -281,7 +319,7 @@ test "pickers that finish at the same time keep each other's choices" with scena
 }
 
 test "whatever fails while a choice is saved, the earlier ones are kept" with scenarios {
-  with_project(() => {
+  with_files(project, () => {
     expect finish(start(), "util\r").0 == 0
     picker = start()
     _ = simulate(() => finish(picker, "main\r"))
@@ -292,7 +330,7 @@ test "whatever fails while a choice is saved, the earlier ones are kept" with sc
 }
 
 test "a damaged history is reported and left alone, and picking still works" with scenarios {
-  with_project(() => {
+  with_files(project, () => {
     write_file(history_path, "shopping list")
     picker = start()
     expect finish(picker, "main\r") == (0, "project/src/main.c\n")
@@ -302,7 +340,7 @@ test "a damaged history is reported and left alone, and picking still works" wit
 }
 
 test "a choice is remembered whatever bytes its name has" with scenarios {
-  with_project(() => {
+  with_files(project, () => {
     name = each("z\"\\\n", "z語", system.decode_file_name(['z', 0xff]))
     write_file("odd/a", "")
     write_file("odd/{name}", "")
@@ -380,7 +418,7 @@ fn expect_runs_like_model(visits: [Visit]) {
 }
 
 test "run after run, any keys print what a plain picker would" (visits: Visits) with scenarios {
-  with_project(() => expect_runs_like_model(visits))
+  with_files(project, () => expect_runs_like_model(visits))
 }
 
 fn busy_visit(edit rng: random.Rng, toggles: Bool) -> Keys {
@@ -398,11 +436,11 @@ test "so do busy runs, which mark several files" with scenarios {
     print0: rng.below(2) == 0,
   })
 
-  with_project(() => expect_runs_like_model(visits))
+  with_files(project, () => expect_runs_like_model(visits))
 }
 
 test "a choice stays on top for 30 days" with scenarios {
-  with_project(() => {
+  with_files(project, () => {
     (wait, first) = each((720h - 1m, "src/util.c"), (720h + 1m, "README.md"))
     expect finish(start(), "util\r").0 == 0
     _ = tasks.sleep(wait)
@@ -416,19 +454,6 @@ const seven: List<Text> = [
 
 const three: List<Text> = [".gitignore", "notes.txt", "src/main.ts"]
 
-// The working folder is a repository, in which each kind of rule hides some of the seven files.
-fn with_ignored_files(scene: fn()) {
-  settings = ["XDG_STATE_HOME=/state", "XDG_CONFIG_HOME=/config"]
-  scenarios.run(main, autostart: false, settings: settings, () => {
-    for path in seven { write_file(path, "<inside {path}>") }
-    write_file(".git/HEAD", "")
-    write_file(".gitignore", ".env\nbuild/\n")
-    write_file(".git/info/exclude", "*.log")
-    write_file("/config/git/ignore", "*.swp")
-    scene()
-  })
-}
-
 // Types the keys, and waits for these rows, with their lit letters in brackets, and for a top line
 // that ends with just this count.
 fn expect_list(picker: HostProcess, keys: Str, count: Str, rows: List<Text>) {
@@ -439,7 +464,7 @@ fn expect_list(picker: HostProcess, keys: Str, count: Str, rows: List<Text>) {
 }
 
 test "Ctrl-G lists the ignored files among the rest, but not .git" with scenarios {
-  with_ignored_files(() => {
+  with_files(ignoring_project, () => {
     picker = start("")
     expect_list(picker, "", "3/3", three)
     expect_list(picker, ctrl_g, "+ignored 7/7", seven)
@@ -449,7 +474,7 @@ test "Ctrl-G lists the ignored files among the rest, but not .git" with scenario
 }
 
 test "Ctrl-G keeps the query, which finds and filters ignored files like any other" with scenarios {
-  with_ignored_files(() => {
+  with_files(ignoring_project, () => {
     picker = start("")
     expect_list(picker, "main", "1/3", ["src/[main].ts"])
     expect_list(picker, ctrl_g, "+ignored 3/7", [
@@ -464,7 +489,7 @@ test "Ctrl-G keeps the query, which finds and filters ignored files like any oth
 
 test "an ignored file is previewed, printed and remembered, but the next run starts without it"
     with scenarios {
-  with_ignored_files(() => {
+  with_files(ignoring_project, () => {
     picker = start("")
     expect_list(picker, "env", "0/3", ["No path has those letters"])
     expect_list(picker, ctrl_g, "+ignored 1/7", [".[env]"])
@@ -479,7 +504,7 @@ test "an ignored file is previewed, printed and remembered, but the next run sta
 }
 
 test "a recent choice that's ignored comes first after Ctrl-G, and has the cursor" with scenarios {
-  with_ignored_files(() => {
+  with_files(ignoring_project, () => {
     expect finish(start(""), "{ctrl_g}debug\r") == (0, "debug.log\n")
     _ = tasks.sleep(1m)
     picker = start("")
@@ -495,7 +520,7 @@ test "a recent choice that's ignored comes first after Ctrl-G, and has the curso
 }
 
 test "Ctrl-G shows what the rules above the folder hide" with scenarios {
-  with_ignored_files(() => {
+  with_files(ignoring_project, () => {
     picker = start("src")
     expect_list(picker, "", "1/1", ["main.ts"])
     expect_list(picker, ctrl_g, "+ignored 2/2", ["main.swp", "main.ts"])
@@ -504,7 +529,7 @@ test "Ctrl-G shows what the rules above the folder hide" with scenarios {
 }
 
 test "Ctrl-G works where every file is ignored" with scenarios {
-  with_project(() => {
+  with_files(project, () => {
     write_file("other/.gitignore", "*")
     write_file("other/a.txt", "")
     picker = start("other")
@@ -522,7 +547,7 @@ fn make_unreadable(folders: List<Text>) {
 
 test "an ignored folder that can't be read is reported once, after the screen closes"
     with scenarios {
-  with_ignored_files(() => {
+  with_files(ignoring_project, () => {
     make_unreadable(["build/secret"])
     without = start("")
     expect finish(without, ctrl_c).0 == 130 and not without.terminal_output().contains("pick:")
@@ -539,26 +564,16 @@ test "an ignored folder that can't be read is reported once, after the screen cl
   })
 }
 
-// Presses Ctrl-G, and returns while the disk keeps it from getting any further than build/.
-fn start_gathering(next_keys: Str = "") -> HostProcess {
-  picker = start("")
-  _ = main_host().edit_disk(disk => disk.stall("build"))
-  picker.type_text(ctrl_g + next_keys)
-  _ = tasks.sleep(1s)
-  expect not screen(picker).contains("+ignored")
-  picker
-}
-
 fn resume_disk() { _ = main_host().edit_disk(disk => disk.stall(none)) }
 
 test "keys that are typed while the ignored files are gathered count" with scenarios {
-  with_ignored_files(() => {
+  with_files(ignoring_project, () => {
     (keys, ending) = each(
       ("main{down}\r", (0, "build/main.js\n")),
       ("\t{ctrl_g}\t\r", (0, ".env\n.gitignore\n")),
       (ctrl_c, (130, "")),
     )
-    picker = start_gathering()
+    picker = start_at(:second_gathering)
     picker.type_text(keys)
     resume_disk()
     expect finish(picker, "") == ending
@@ -567,8 +582,8 @@ test "keys that are typed while the ignored files are gathered count" with scena
 
 test "a signal while they're gathered prints and reports nothing, even with Enter waiting"
     with scenarios {
-  with_ignored_files(() => {
-    picker = start_gathering("\r")
+  with_files(ignoring_project, () => {
+    picker = start_at(:second_gathering, "\r")
     picker.signal(:term)
     _ = tasks.sleep(1s)
     resume_disk()
@@ -577,7 +592,7 @@ test "a signal while they're gathered prints and reports nothing, even with Ente
 }
 
 test "a folder that was reported at the start isn't reported again after Ctrl-G" with scenarios {
-  with_ignored_files(() => {
+  with_files(ignoring_project, () => {
     make_unreadable(["build/secret", "src/locked"])
     picker = start("")
     expect_list(picker, ctrl_g, "+ignored 7/7", seven)
@@ -589,7 +604,7 @@ test "a folder that was reported at the start isn't reported again after Ctrl-G"
 
 test "whatever changes on the disk, Ctrl-G loses and repeats no file, and gathers only once"
     with scenarios {
-  with_ignored_files(() => {
+  with_files(ignoring_project, () => {
     picker = start("")
     write_file(".gitignore", each("", "*"))
     write_file("build/new.js", "")
@@ -606,7 +621,7 @@ test "whatever changes on the disk, Ctrl-G loses and repeats no file, and gather
 
 test "Ctrl-G ranks by the start of the run, though time passes and another run chooses"
     with scenarios {
-  with_ignored_files(() => {
+  with_files(ignoring_project, () => {
     expect finish(start(""), "notes\r") == (0, "notes.txt\n")
     _ = tasks.sleep(720h - 1m)
     picker = start("")
@@ -625,26 +640,24 @@ test "Ctrl-G ranks by the start of the run, though time passes and another run c
 }
 
 test "an ignored file that was marked is printed, even after Ctrl-G has hidden it" with scenarios {
-  with_ignored_files(() => {
+  with_files(ignoring_project, () => {
     expect finish(start(""), "\t{ctrl_g}\t{ctrl_g}\r") == (0, ".gitignore\n.env\n")
   })
 }
 
-const saved_choices = "/state/pick/history.json"
-
 fn expect_to_cancel(picker: HostProcess, keys: Str) {
   expect finish(picker, keys) == (130, "")
-  expect read_file(saved_choices) is none
+  expect read_file(history_path) is none
 }
 
 test "Esc cancels, though other keys arrive with it" with scenarios {
-  with_files(["a.txt", "b.txt", "tools.txt"], () => {
+  with_files(empty_files(["a.txt", "b.txt", "tools.txt"]), () => {
     expect_to_cancel(start(""), esc + each("ls\r", ctrl_c, "\r"))
   })
 }
 
 test "an arrow or an edit that arrives with Enter still picks" with scenarios {
-  with_files(["a.txt", "b.txt", "tools.txt"], () => {
+  with_files(empty_files(["a.txt", "b.txt", "tools.txt"]), () => {
     expect finish(start(""), each("{down}\r", "zzz{ctrl_w}b\r")) == (0, "b.txt\n")
   })
 }
@@ -652,18 +665,31 @@ test "an arrow or an edit that arrives with Enter still picks" with scenarios {
 // When keys are typed.
 type Timing = first_gathering | on_screen | second_gathering
 
-// Returns a picker that's at that point, and stays there until `resume_disk`.
-fn start_at(timing: Timing) -> HostProcess {
+// Returns a picker that's at that point in `ignoring_project`, and has been sent the keys. If it's
+// gathering, the disk holds it there until `resume_disk`.
+fn start_at(timing: Timing, keys: Str = "") -> HostProcess {
   match timing {
     :first_gathering => {
       _ = main_host().edit_disk(disk => disk.stall("src"))
       picker = start_command("", has_piped_output: true, has_terminal: true)
       _ = tasks.sleep(1s)
       expect screen(picker).is_blank()
+      picker.type_text(keys)
       picker
     }
-    :on_screen => start("")
-    :second_gathering => start_gathering()
+    :on_screen => {
+      picker = start("")
+      picker.type_text(keys)
+      picker
+    }
+    :second_gathering => {
+      picker = start("")
+      _ = main_host().edit_disk(disk => disk.stall("build"))
+      picker.type_text(ctrl_g + keys)
+      _ = tasks.sleep(1s)
+      expect not screen(picker).contains("+ignored")
+      picker
+    }
   }
 }
 
@@ -679,7 +705,7 @@ test "whenever Esc is typed, and whatever keys are around it, it cancels" (
   earlier: Keys,
   later: Keys,
 ) with scenarios {
-  with_ignored_files(() => {
+  with_files(ignoring_project, () => {
     // With a file marked, any Enter that counted would pick.
     expect_esc_to_cancel(timing, "\t" + model.bytes(earlier), model.bytes(later))
   })
@@ -692,7 +718,7 @@ test "so it does before any bytes that don't make a special key of it" with scen
   // Enter, as xterm and rxvt send them. After [, an M starts a click. A bare ~ reads as Home.
   (opening, special) = each(("", ""), ("[", "ABCDEFHMPQRSZabcd~"), ("O", "ABCDEFHMPQRSabcd~"))
   timing = each(Timing.all)
-  with_ignored_files(() => {
+  with_files(ignoring_project, () => {
     for byte in u8(0)..128 {
       if not special.bytes.has(byte) { expect_esc_to_cancel(timing, "\t", "{opening}{Char(byte)}") }
     }
@@ -714,7 +740,7 @@ test "a special key, a click or a paste doesn't cancel, even if it arrives in tw
     paste("{esc}{ctrl_c}\r")[..],
   )
   timing = each(Timing.all)
-  with_ignored_files(() => {
+  with_files(ignoring_project, () => {
     for cut in 0..keys.size {
       picker = start_at(timing)
       picker.type_text("\t" + keys[..cut])
@@ -737,7 +763,7 @@ test "a path that would start with a plus is printed with ./, and listed without
     ("+lib", "", "./+lib/x.ts"),
     (".", "page", "./+page.svelte"),
   )
-  with_files(paths, () => {
+  with_files(empty_files(paths), () => {
     picker = start("{flag} {arguments}")
     if arguments == "" { expect_list(picker, "", "4/4", paths) }
     expect finish(picker, "{keys}\r") == (0, printed + ending)
@@ -746,13 +772,13 @@ test "a path that would start with a plus is printed with ./, and listed without
 
 test "the same keys pick the same files, during the first gathering or after it" (keys: Keys)
     with scenarios {
-  with_ignored_files(() => {
+  with_files(ignoring_project, () => {
     [early, late] = [Timing.first_gathering, Timing.on_screen].map(timing => {
       picker = start_at(timing)
       picker.type_text("\t{model.bytes(keys)}\r{esc}")
       resume_disk()
       outcome = finish(picker, "")
-      _ = main_host().edit_disk(disk => disk.files.swap_remove(saved_choices))
+      _ = main_host().edit_disk(disk => disk.files.swap_remove(history_path))
       outcome
     }) else panic("there are two runs")
 
@@ -761,7 +787,7 @@ test "the same keys pick the same files, during the first gathering or after it"
 }
 
 test "no key is lost or split, however many are waiting" with scenarios {
-  with_ignored_files(() => {
+  with_files(ignoring_project, () => {
     picker = start_at(:first_gathering)
     picker.type_text(ctrl_n.repeat(each(0..3)) + down.repeat(3000) + "\r")
     resume_disk()
@@ -771,14 +797,14 @@ test "no key is lost or split, however many are waiting" with scenarios {
 
 test "Ctrl-C ends the first gathering, though the disk is stuck and other keys are waiting"
     with scenarios {
-  with_ignored_files(() => {
+  with_files(ignoring_project, () => {
     picker = start_at(:first_gathering)
     expect_to_cancel(picker, each("", "main\r", esc, "\x1b[") + ctrl_c)
   })
 }
 
 test "Ctrl-Z gives the terminal back during the first gathering, and only once" with scenarios {
-  with_ignored_files(() => {
+  with_files(ignoring_project, () => {
     leave_screen = "\x1b[?1049l"
     picker = start_at(:first_gathering)
     picker.type_text("ma{ctrl_z}")
@@ -792,9 +818,8 @@ test "Ctrl-Z gives the terminal back during the first gathering, and only once" 
 }
 
 test "a signal during the first gathering prints nothing, even with Enter waiting" with scenarios {
-  with_ignored_files(() => {
-    picker = start_at(:first_gathering)
-    picker.type_text("\r")
+  with_files(ignoring_project, () => {
+    picker = start_at(:first_gathering, "\r")
     picker.signal(:term)
     _ = tasks.sleep(1s)
     resume_disk()
@@ -803,7 +828,7 @@ test "a signal during the first gathering prints nothing, even with Enter waitin
 }
 
 test "every warning of the first gathering can be read afterwards" with scenarios {
-  with_ignored_files(() => {
+  with_files(ignoring_project, () => {
     make_unreadable(List.filled_by(200, number => "locked/{number.zero_pad(3)}"))
     picker = start("")
     _ = finish(picker, each("\r", esc, ctrl_c))
@@ -813,7 +838,7 @@ test "every warning of the first gathering can be read afterwards" with scenario
 }
 
 test "a file in the folder's place is reported as that, even without a terminal" with scenarios {
-  with_project(() => {
+  with_files(project, () => {
     result = run_command("project/README.md")
     expect result.exit_code == 2 and result.stderr.contains("README.md")
   })
@@ -841,7 +866,7 @@ fn warnings(picker: HostProcess) -> List<Text> {
 }
 
 test "a file that has gone or become a folder is printed, with a warning" with scenarios {
-  with_files(["a", "b", "c"], () => {
+  with_files(empty_files(["a", "b", "c"]), () => {
     replace_on_disk("d", :link("nowhere"))
     picker = start("")
     replace_on_disk("a", :nothing)
@@ -851,12 +876,12 @@ test "a file that has gone or become a folder is printed, with a warning" with s
 
     expect finish(picker, "\t\t\t\r") == (0, "a\nb\nc\nd\n")
     expect warnings(picker) == ["pick: a is no longer a file", "pick: b is no longer a file"]
-    expect read_file(saved_choices) is some(saved) and saved.count("/here/") == 4
+    expect read_file(history_path) is some(saved) and saved.count("/here/") == 4
   })
 }
 
 test "changing a link to the folder is like changing its files" with scenarios {
-  with_files(["v1/a", "v1/b", "v2/a", "v2/c"], () => {
+  with_files(empty_files(["v1/a", "v1/b", "v2/a", "v2/c"]), () => {
     replace_on_disk("cur", :link("v1"))
     picker = start("cur")
     replace_on_disk("cur", :link("v2"))
@@ -872,20 +897,23 @@ test "whatever replaces any part of a path, it's warned of if it names nothing o
   kinds: List<Replacement> = [:nothing, :file, :folder, :pipe]
   replacement = each(kinds + targets.map(target => Replacement.link(target)))
 
-  with_files(["+top/kept", "+top/sub/leaf", "/spare/sub/leaf", "/folders/leaf/x"], () => {
-    picker = start("+top")
-    replace_on_disk(replaced, replacement)
-    printed: List<Text> = ["./+top/kept", "./+top/sub/leaf"]
-    expect finish(picker, "\t\t\r") == (0, printed.join("\n") + "\n")
+  with_files(
+    empty_files(["+top/kept", "+top/sub/leaf", "/spare/sub/leaf", "/folders/leaf/x"]),
+    () => {
+      picker = start("+top")
+      replace_on_disk(replaced, replacement)
+      printed: List<Text> = ["./+top/kept", "./+top/sub/leaf"]
+      expect finish(picker, "\t\t\r") == (0, printed.join("\n") + "\n")
 
-    // This looks at each path as the program that's given it would.
-    gone = printed.filter(path => {
-      stat = io.stat_no_follow(system.any_path(path)) catch _ { none }
-      stat?.kind is none | some(:folder)
-    })
+      // This looks at each path as the program that's given it would.
+      gone = printed.filter(path => {
+        stat = io.stat_no_follow(system.any_path(path)) catch _ { none }
+        stat?.kind is none | some(:folder)
+      })
 
-    expect warnings(picker) == gone.map(path => "pick: {path} is no longer a file")
-  })
+      expect warnings(picker) == gone.map(path => "pick: {path} is no longer a file")
+    },
+  )
 }
 
 test "that warning has the name as it's printed, less its control characters" with scenarios {
@@ -894,7 +922,7 @@ test "that warning has the name as it's printed, less its control characters" wi
     ("a\x1b[2J\n", "a\u{fffd}[2J\u{fffd}"),
     (system.decode_file_name(['a', 0xff])[..], "a\u{fffd}"),
   )
-  with_files([name], () => {
+  with_files(empty_files([name]), () => {
     picker = start("-0")
     replace_on_disk(name, :nothing)
     expect finish(picker, "\r").0 == 0
@@ -903,7 +931,7 @@ test "that warning has the name as it's printed, less its control characters" wi
 }
 
 test "a file that isn't printed, or only can't be looked at, gets no such warning" with scenarios {
-  with_files(["a", "b/c"], () => {
+  with_files(empty_files(["a", "b/c"]), () => {
     picker = start("")
     replace_on_disk("a", :nothing)
     make_unreadable(["b"])
