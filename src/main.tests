@@ -1,31 +1,31 @@
-// These tests run the real main on a simulated machine, with its output going to a pipe.
+// Runs the real main on a simulated machine, with its output going to a pipe. The tests that do so
+// are in whole_runs/, with a file for each subject.
 import file_details
 import random
 import sim
 import tasks
 import extra/tui
 import server/scenarios {
-  HostProcess, becomes_true, main_host, read_file, run_command, start_command, write_file,
+  HostProcess, becomes_true, main_host, read_file, start_command, write_file,
 }
-import ./model { Entry, Model }
+import ./model { Entry, Keys, Model }
 import ./test_helpers/frames { listed, top_line }
-import ./test_helpers/keys { ctrl_c, ctrl_g, ctrl_n, ctrl_u, ctrl_w, ctrl_z, down, esc, paste }
-import ./test_helpers/samples { decoders }
+import ./test_helpers/keys { ctrl_c, ctrl_g, ctrl_n, ctrl_w, ctrl_z, down, esc, paste }
 
-const history_path = "/home/.local/state/pick/history.json"
+pub const history_path = "/home/.local/state/pick/history.json"
 
 // Each file's path and contents.
-type Files = List<(Text, Text)>
+pub type Files = List<(Text, Text)>
 
 // Runs the scene on a machine that has these files, and no history.
-fn with_files(files: Files, settings: [Str] = ["HOME=/home"], scene: fn()) {
+pub fn with_files(files: Files, settings: [Str] = ["HOME=/home"], scene: fn()) {
   on_disk: List<(Str, [u8])> = files.map(((path, contents)) => (path[..], contents.bytes))
   scenarios.run(main, autostart: false, settings: settings, files: on_disk, scene)
 }
 
-fn empty_files(paths: List<Text>) -> Files { paths.map(path => (path, "")) }
+pub fn empty_files(paths: List<Text>) -> Files { paths.map(path => (path, "")) }
 
-const project: Files = [
+pub const project: Files = [
   ("project/.git/info/exclude", "*.o"),
   ("project/A.o", ""),
   ("project/README.md", "Read me first"),
@@ -34,7 +34,7 @@ const project: Files = [
 ]
 
 // The working folder is a repository, in which each kind of rule hides some of seven files.
-const ignoring_project: Files = [
+pub const ignoring_project: Files = [
   ("/home/.config/git/ignore", "*.swp"),
   (".git/HEAD", ""),
   (".git/info/exclude", "*.log"),
@@ -47,116 +47,107 @@ const ignoring_project: Files = [
   ("src/main.ts", ""),
 ]
 
+pub const seven: List<Text> = [
+  ".env", ".gitignore", "build/main.js", "debug.log", "notes.txt", "src/main.swp", "src/main.ts",
+]
+
+pub const three: List<Text> = [".gitignore", "notes.txt", "src/main.ts"]
+
+pub fn start(arguments: Str = "project") -> HostProcess {
+  picker = start_command(arguments, has_piped_output: true, has_terminal: true)
+  expect_to_show(picker, "cancel")
+  picker
+}
+
+// When keys are typed.
+pub type Timing = first_gathering | on_screen | second_gathering
+
+// Returns a picker that's at that point in `ignoring_project`, and has been sent the keys. If it's
+// gathering, the disk holds it there until `resume_disk`.
+pub fn start_at(timing: Timing, keys: Str = "") -> HostProcess {
+  match timing {
+    :first_gathering => {
+      _ = main_host().edit_disk(disk => disk.stall("src"))
+      picker = start_command("", has_piped_output: true, has_terminal: true)
+      _ = tasks.sleep(1s)
+      expect screen(picker).is_blank()
+      picker.type_text(keys)
+      picker
+    }
+    :on_screen => {
+      picker = start("")
+      picker.type_text(keys)
+      picker
+    }
+    :second_gathering => {
+      picker = start("")
+      _ = main_host().edit_disk(disk => disk.stall("build"))
+      picker.type_text(ctrl_g + keys)
+      _ = tasks.sleep(1s)
+      expect not screen(picker).contains("+ignored")
+      picker
+    }
+  }
+}
+
+pub fn resume_disk() { _ = main_host().edit_disk(disk => disk.stall(none)) }
+
+// Types the keys, and returns the exit code and what was printed.
+pub fn finish(picker: HostProcess, keys: Str) -> (Int?, Text) {
+  picker.type_text(keys)
+  (picker.wait_for_exit(5s), picker.stdout())
+}
+
 fn frame(picker: HostProcess) -> tui.Frame {
   var pane = tui.Pane.new(80, 24, 0)
   _ = pane.push(picker.terminal_output().bytes)
   pane.frame(0)
 }
 
-fn screen(picker: HostProcess) -> Text { frame(picker).text() }
+pub fn screen(picker: HostProcess) -> Text { frame(picker).text() }
 
-fn expect_to_show(picker: HostProcess, text: Str) {
+pub fn expect_to_show(picker: HostProcess, text: Str) {
   expect becomes_true(5s, () => screen(picker).contains(text))
 }
 
-fn start(arguments: Str = "project") -> HostProcess {
-  picker = start_command(arguments, has_piped_output: true, has_terminal: true)
-  expect_to_show(picker, "cancel")
-  picker
-}
-
-// Types the keys, and returns the exit code and what was printed.
-fn finish(picker: HostProcess, keys: Str) -> (Int?, Text) {
+// Types the keys, and waits for these rows, with their lit letters in brackets, and for a top line
+// that ends with just this count.
+pub fn expect_list(picker: HostProcess, keys: Str, count: Str, rows: List<Text>) {
   picker.type_text(keys)
-  (picker.wait_for_exit(5s), picker.stdout())
+  expect_to_show(picker, "  {count}")
+  expect top_line(frame(picker)).ends_with("  {count}")
+  expect listed(frame(picker)) == rows
 }
 
-test "Enter prints the path under the cursor, as seen from the working folder" with scenarios {
-  with_files(project, () => {
-    (arguments, printed) = each(
-      ("project", "project/src/main.c\n"),
-      ("", "project/src/main.c\n"),
-      ("-0 project/src/", "project/src/util.c\0"),
-    )
-    expect finish(start(arguments), down + "\r") == (0, printed)
-  })
+pub fn expect_to_cancel(picker: HostProcess, keys: Str) {
+  expect finish(picker, keys) == (130, "")
+  expect read_file(history_path) is none
 }
 
-test "a few letters find a file" with scenarios {
-  with_files(project, () => {
-    expect finish(start(), "utc\r") == (0, "project/src/util.c\n")
-  })
+// What's on the terminal once the picker's screen has closed.
+pub fn warnings(picker: HostProcess) -> List<Text> {
+  after_screen = picker.terminal_output().split_text("\x1b[?1049l").last() else ""
+  after_screen.lines().map(line => copy line)
 }
 
-test "marked files are printed in the order they were marked, even if hidden" with scenarios {
-  with_files(project, () => {
-    expect finish(start(), "util\t{ctrl_u}read\tzzz\r")
-      == (0, "project/src/util.c\nproject/README.md\n")
-  })
+pub fn make_unreadable(folders: List<Text>) {
+  for folder in folders { write_file("{folder}/key", "") }
+  main_host().edit_disk(disk => { disk.denied = folders })
 }
 
-// Marks every row, to have the whole list printed.
-fn whole_list(arguments: Str, keys: Str, count: Size) -> List<Text> {
-  picker = start(arguments)
-  picker.type_text(keys)
-  expect_to_show(picker, " {count}/")
-  finish(picker, "\t".repeat(count) + "\r").1.lines().map(line => copy line)
-}
+// What another program can do to a name while the picker is open.
+pub type Replacement = nothing | file | folder | pipe | link(Text)
 
-test "a starting query narrows the list, and can be added to or deleted" with scenarios {
-  with_files(empty_files(decoders), () => {
-    arguments = each("-q '!vendor '", "--query '!vendor '", "-q zzz -q '!vendor '")
-    (keys, paths) = each(("", decoders[..5]), (ctrl_u, decoders[..]))
-    expect whole_list(arguments, keys, paths.size) == paths
-    expect finish(start(arguments), "dec\r") == (0, "json/decoder.py\n")
-  })
-}
-
-test "filters look at the path relative to the folder" with scenarios {
-  with_files(empty_files(decoders), () => {
-    expect whole_list(each("-q '^json' vendor", "-q '!vendor' vendor"), "", 1)
-      == ["vendor/json/decoder.c"]
-  })
-}
-
-test "the screen opens even if the starting query finds one path or none" with scenarios {
-  with_files(empty_files(decoders), () => {
-    (query, shown) = each(("readme", " 1/6"), ("zzz", " 0/6"), ("-x", "> -x"), ("''", " 6/6"))
-    picker = start("-q {query}")
-    expect_to_show(picker, shown)
-    expect finish(picker, ctrl_c) == (130, "")
-  })
-}
-
-test "-q without a value is a usage error" with scenarios {
-  with_files(empty_files(decoders), () => {
-    result = run_command(each("-q", "--query", "json -q"))
-    expect result.exit_code == 2 and result.stdout == "" and result.stderr.contains("needs a value")
-  })
-}
-
-test "with filters but no letters, a recent choice comes first" with scenarios {
-  with_files(empty_files(decoders), () => {
-    expect finish(start(""), "encoder\r") == (0, "json/encoder.py\n")
-    _ = tasks.sleep(1m)
-    expect whole_list("", "^json !.pyi$", 2) == ["json/encoder.py", "json/decoder.py"]
-  })
-}
-
-test "a mark that a filter hides is printed" with scenarios {
-  with_files(empty_files(decoders), () => {
-    expect finish(start(""), "dec\t !vendor\t\r") == (0, "vendor/json/decoder.c\njson/decoder.py\n")
-  })
-}
-
-test "the file under the cursor is previewed" with scenarios {
-  with_files(project, () => {
-    picker = start()
-    expect_to_show(picker, "Read me first")
-    picker.type_text("util")
-    expect_to_show(picker, "int util;")
-    expect finish(picker, "\r").0 == 0
-  })
+pub fn replace_on_disk(name: Text, replacement: Replacement) {
+  path = system.any_path(name)
+  io.remove_tree(path)
+  match replacement {
+    :nothing => {}
+    :file => io.save(path, "")
+    :folder => io.make_folders(path)
+    :pipe => file_details.make_pipe(path, 0o600)
+    :link(target) => file_details.make_symlink(system.any_path(target), path)
+  }
 }
 
 test "Esc and Ctrl-C print nothing" with scenarios {
@@ -174,75 +165,6 @@ test "a signal prints nothing, and the shell's screen comes back" with scenarios
   })
 }
 
-test "keys come from the terminal, even if standard input is a pipe" with scenarios {
-  with_files(project, () => {
-    picker =
-      start_command("project", piped_input: ctrl_c, has_piped_output: true, has_terminal: true)
-    expect_to_show(picker, "cancel")
-    expect finish(picker, "\r") == (0, "project/README.md\n")
-  })
-}
-
-test "a name with a line break is only printed with -0" with scenarios {
-  with_files(project, () => {
-    write_file("odd/a\nb", "")
-    expect finish(start("odd"), "\r") == (2, "")
-    expect finish(start("odd -0"), "\r") == (0, "odd/a\nb\0")
-  })
-}
-
-test "a name can't send commands to the terminal" with scenarios {
-  with_files(project, () => {
-    write_file("odd/a\x1b]0;title\x07", "")
-    picker = start_command("odd", has_terminal: true)
-    expect_to_show(picker, "cancel")
-    expect finish(picker, "\r").0 == 0 and not picker.terminal_output().contains("\x1b]0;")
-  })
-}
-
-test "nor can the name of the folder that was asked for" with scenarios {
-  with_files(project, () => {
-    write_file("odd\x1b]0;title\x07/a", "")
-    picker = start_command("odd\x1b]0;title\x07", has_terminal: true)
-    expect_to_show(picker, "cancel")
-    expect finish(picker, "\r").0 == 0 and not picker.terminal_output().contains("\x1b]0;")
-  })
-}
-
-type Source =
-  | given_folder
-  | subfolder
-  | file_name
-  | contents
-  | warning
-  | git_setting
-  | history
-  | paste
-  | starting_query
-
-test "no outside text reaches the terminal with its control characters" with scenarios {
-  source = each(Source.all)
-  controls = ["\x1b", "\x07", "\x08", "\x7f", "\u{9b}", "\u{9d}", "\u{202e}"]
-  commands = controls.map(control => "{control}Q")
-  texts = Map.of(Source.all, one => (one, if one == source { commands.join("") } else { "x" }))
-
-  with_files(project, () => {
-    top = "odd{texts[:given_folder]}"
-    write_file("{top}/a{texts[:subfolder]}/b{texts[:file_name]}", texts[:contents])
-    write_file("{top}/c{texts[:warning]}/.gitignore/is_a_folder", "")
-    write_file("/home/.gitconfig", "[core]\nexcludesFile = ~{texts[:git_setting]}")
-    write_file(history_path, "\{\"chosen_at\":\{\"{texts[:history]}\":0}}")
-
-    // The starting query is a filter that every path passes, so that there's a file to mark.
-    picker = start_command("{top} -q '!none{texts[:starting_query]} '", has_terminal: true)
-    expect_to_show(picker, "cancel")
-    picker.type_text("\t" + paste(texts[:paste]))
-    expect_to_show(picker, "1 marked")
-    expect finish(picker, "\r").0 == 0
-    expect commands.filter(command => picker.terminal_output().contains(command)) == []
-  })
-}
-
 test "the global ignore file hides files, and picking works even if it can't be read"
     with scenarios {
   with_files(project, () => {
@@ -254,15 +176,6 @@ test "the global ignore file hides files, and picking works even if it can't be 
     expect finish(picker, "read\r") == (0, "project/README.md\n")
     expect picker.terminal_output().contains("pick: can't read the ignore rules")
     expect not picker.terminal_output().contains("pipe")
-  })
-}
-
-test "a missing folder or terminal is an error" with scenarios {
-  with_files(project, () => {
-    missing = run_command("nowhere")
-    expect missing.exit_code == 2 and missing.stderr.contains("no such file or folder")
-    detached = run_command("project")
-    expect detached.exit_code == 2 and detached.stderr.contains("can't use the terminal")
   })
 }
 
@@ -376,7 +289,6 @@ table Ending | bytes: Str     | accepts: Bool {
   escape     | esc            | false
 }
 
-type Keys = List<model.Key> where it.size <= 8
 data Visit { pause: Pause, keys: Keys, ending: Ending, print0: Bool }
 type Visits = List<Visit> where it.size <= 3
 
@@ -446,21 +358,6 @@ test "a choice stays on top for 30 days" with scenarios {
     _ = tasks.sleep(wait)
     expect finish(start(), "\r") == (0, "project/{first}\n")
   })
-}
-
-const seven: List<Text> = [
-  ".env", ".gitignore", "build/main.js", "debug.log", "notes.txt", "src/main.swp", "src/main.ts",
-]
-
-const three: List<Text> = [".gitignore", "notes.txt", "src/main.ts"]
-
-// Types the keys, and waits for these rows, with their lit letters in brackets, and for a top line
-// that ends with just this count.
-fn expect_list(picker: HostProcess, keys: Str, count: Str, rows: List<Text>) {
-  picker.type_text(keys)
-  expect_to_show(picker, "  {count}")
-  expect top_line(frame(picker)).ends_with("  {count}")
-  expect listed(frame(picker)) == rows
 }
 
 test "Ctrl-G lists the ignored files among the rest, but not .git" with scenarios {
@@ -540,11 +437,6 @@ test "Ctrl-G works where every file is ignored" with scenarios {
   })
 }
 
-fn make_unreadable(folders: List<Text>) {
-  for folder in folders { write_file("{folder}/key", "") }
-  main_host().edit_disk(disk => { disk.denied = folders })
-}
-
 test "an ignored folder that can't be read is reported once, after the screen closes"
     with scenarios {
   with_files(ignoring_project, () => {
@@ -563,8 +455,6 @@ test "an ignored folder that can't be read is reported once, after the screen cl
     expect screen(picker).contains("pick: can't read build/secret: access is denied")
   })
 }
-
-fn resume_disk() { _ = main_host().edit_disk(disk => disk.stall(none)) }
 
 test "keys that are typed while the ignored files are gathered count" with scenarios {
   with_files(ignoring_project, () => {
@@ -645,11 +535,6 @@ test "an ignored file that was marked is printed, even after Ctrl-G has hidden i
   })
 }
 
-fn expect_to_cancel(picker: HostProcess, keys: Str) {
-  expect finish(picker, keys) == (130, "")
-  expect read_file(history_path) is none
-}
-
 test "Esc cancels, though other keys arrive with it" with scenarios {
   with_files(empty_files(["a.txt", "b.txt", "tools.txt"]), () => {
     expect_to_cancel(start(""), esc + each("ls\r", ctrl_c, "\r"))
@@ -660,37 +545,6 @@ test "an arrow or an edit that arrives with Enter still picks" with scenarios {
   with_files(empty_files(["a.txt", "b.txt", "tools.txt"]), () => {
     expect finish(start(""), each("{down}\r", "zzz{ctrl_w}b\r")) == (0, "b.txt\n")
   })
-}
-
-// When keys are typed.
-type Timing = first_gathering | on_screen | second_gathering
-
-// Returns a picker that's at that point in `ignoring_project`, and has been sent the keys. If it's
-// gathering, the disk holds it there until `resume_disk`.
-fn start_at(timing: Timing, keys: Str = "") -> HostProcess {
-  match timing {
-    :first_gathering => {
-      _ = main_host().edit_disk(disk => disk.stall("src"))
-      picker = start_command("", has_piped_output: true, has_terminal: true)
-      _ = tasks.sleep(1s)
-      expect screen(picker).is_blank()
-      picker.type_text(keys)
-      picker
-    }
-    :on_screen => {
-      picker = start("")
-      picker.type_text(keys)
-      picker
-    }
-    :second_gathering => {
-      picker = start("")
-      _ = main_host().edit_disk(disk => disk.stall("build"))
-      picker.type_text(ctrl_g + keys)
-      _ = tasks.sleep(1s)
-      expect not screen(picker).contains("+ignored")
-      picker
-    }
-  }
 }
 
 fn expect_esc_to_cancel(timing: Timing, earlier: Str, later: Str) {
@@ -749,24 +603,6 @@ test "a special key, a click or a paste doesn't cancel, even if it arrives in tw
       resume_disk()
       expect finish(picker, "\r").0 == 0
     }
-  })
-}
-
-test "a path that would start with a plus is printed with ./, and listed without" with scenarios {
-  paths: List<Text> = ["+lib/x.ts", "+page.svelte", "a+b.txt", "src/+layout.ts"]
-  (flag, ending) = each(("", "\n"), ("-0", "\0"))
-  (arguments, keys, printed) = each(
-    ("", "page", "./+page.svelte"),
-    ("", "x.ts", "./+lib/x.ts"),
-    ("", "a+b", "a+b.txt"),
-    ("", "layout", "src/+layout.ts"),
-    ("+lib", "", "./+lib/x.ts"),
-    (".", "page", "./+page.svelte"),
-  )
-  with_files(empty_files(paths), () => {
-    picker = start("{flag} {arguments}")
-    if arguments == "" { expect_list(picker, "", "4/4", paths) }
-    expect finish(picker, "{keys}\r") == (0, printed + ending)
   })
 }
 
@@ -835,34 +671,6 @@ test "every warning of the first gathering can be read afterwards" with scenario
     expect picker.terminal_output().count("pick: can't read locked/") == 200
     expect screen(picker).contains("pick: can't read locked/199: access is denied")
   })
-}
-
-test "a file in the folder's place is reported as that, even without a terminal" with scenarios {
-  with_files(project, () => {
-    result = run_command("project/README.md")
-    expect result.exit_code == 2 and result.stderr.contains("README.md")
-  })
-}
-
-// What another program can do to a name while the picker is open.
-type Replacement = nothing | file | folder | pipe | link(Text)
-
-fn replace_on_disk(name: Text, replacement: Replacement) {
-  path = system.any_path(name)
-  io.remove_tree(path)
-  match replacement {
-    :nothing => {}
-    :file => io.save(path, "")
-    :folder => io.make_folders(path)
-    :pipe => file_details.make_pipe(path, 0o600)
-    :link(target) => file_details.make_symlink(system.any_path(target), path)
-  }
-}
-
-// What's on the terminal once the picker's screen has closed.
-fn warnings(picker: HostProcess) -> List<Text> {
-  after_screen = picker.terminal_output().split_text("\x1b[?1049l").last() else ""
-  after_screen.lines().map(line => copy line)
 }
 
 test "a file that has gone or become a folder is printed, with a warning" with scenarios {

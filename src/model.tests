@@ -22,6 +22,7 @@ pub table Letter | char: Char | small: Char {
 }
 
 pub type Key = letter(Letter) | control(Control)
+pub type Keys = List<Key> where it.size <= 8
 
 pub table Control | bytes: Str {
   backspace       | key_bytes.backspace
