@@ -1,14 +1,12 @@
 // Runs the real main on a simulated machine, with its output going to a pipe. The tests that do so
 // are in whole_runs/, with a file for each subject.
 import file_details
-import random
-import sim
 import tasks
 import extra/tui
 import server/scenarios {
   HostProcess, becomes_true, main_host, read_file, start_command, write_file,
 }
-import ./model { Entry, Keys, Model }
+import ./model { Keys }
 import ./test_helpers/frames { listed, top_line }
 import ./test_helpers/keys { ctrl_c, ctrl_g, ctrl_n, ctrl_w, ctrl_z, down, esc, paste }
 
@@ -165,278 +163,6 @@ test "a signal prints nothing, and the shell's screen comes back" with scenarios
   })
 }
 
-test "the global ignore file hides files, and picking works even if it can't be read"
-    with scenarios {
-  with_files(project, () => {
-    write_file("/home/.config/git/ignore", "*.md")
-    expect finish(start(), "\r") == (0, "project/src/main.c\n")
-
-    write_file("/home/.gitconfig", "[core]\nexcludesFile = ~/.config")
-    picker = start()
-    expect finish(picker, "read\r") == (0, "project/README.md\n")
-    expect picker.terminal_output().contains("pick: can't read the ignore rules")
-    expect not picker.terminal_output().contains("pipe")
-  })
-}
-
-// Marks all three files to see their order. That chooses them all, so do it last.
-fn listed_order() -> List<Text> {
-  finish(start(), "\t\t\t\r").1.lines().map(line => copy line.cut_last('/').1 else "")
-}
-
-test "choices are remembered for next time, from any folder, and a cancel isn't" with scenarios {
-  with_files(project, () => {
-    expect finish(start(), "main\r").0 == 0
-    _ = tasks.sleep(1s)
-    expect finish(start("project/src"), "util\r").0 == 0
-    expect finish(start(), "read\t{ctrl_c}").0 == 130
-    expect listed_order() == ["util.c", "main.c", "README.md"]
-  })
-}
-
-test "the history and the global ignore file are under the XDG folders, or else under HOME"
-    with scenarios {
-  (settings, config, state) = each(
-    ("HOME=home", "home/.config", "home/.local/state"),
-    ("XDG_CONFIG_HOME=/config XDG_STATE_HOME=/state", "/config", "/state"),
-  )
-  with_files(project, settings.words().list(), () => {
-    write_file("{config}/git/ignore", "*.md")
-    expect finish(start(), "util\r") == (0, "project/src/util.c\n")
-    expect read_file("{state}/pick/history.json") is not none
-
-    picker = start()
-    expect_list(picker, "", "2/2", ["src/util.c", "src/main.c"])
-    expect finish(picker, ctrl_c) == (130, "") and warnings(picker) == []
-  })
-}
-
-test "with XDG_STATE_HOME set, a run needs no home folder" with scenarios {
-  with_files(project, ["XDG_STATE_HOME=/state"], () => {
-    picker = start()
-    expect finish(picker, "\r") == (0, "project/README.md\n") and warnings(picker) == []
-  })
-}
-
-test "pickers that finish at the same time keep each other's choices" with scenarios {
-  with_files(project, () => {
-    pickers = [(start(), "main\r"), (start(), "util\r")]
-    simulate(only: [], () => {
-      // Longer delays can add up to the 5 s that `finish` waits, or that a picker waits its turn.
-      sim.set_max_delay(100ms)
-      expect tasks.map(pickers, ((picker, keys)) => finish(picker, keys).0) == [some(0), some(0)]
-    })
-
-    expect listed_order().last() == "README.md"
-  })
-}
-
-test "whatever fails while a choice is saved, the earlier ones are kept" with scenarios {
-  with_files(project, () => {
-    expect finish(start(), "util\r").0 == 0
-    picker = start()
-    _ = simulate(() => finish(picker, "main\r"))
-    picker.signal(:kill)
-
-    expect listed_order().filter(name => name != "main.c") == ["util.c", "README.md"]
-  })
-}
-
-test "a damaged history is reported and left alone, and picking still works" with scenarios {
-  with_files(project, () => {
-    write_file(history_path, "shopping list")
-    picker = start()
-    expect finish(picker, "main\r") == (0, "project/src/main.c\n")
-    expect picker.terminal_output().contains("is damaged")
-    expect read_file(history_path) == "shopping list"
-  })
-}
-
-test "a choice is remembered whatever bytes its name has" with scenarios {
-  with_files(project, () => {
-    name = each("z\"\\\n", "z語", system.decode_file_name(['z', 0xff]))
-    write_file("odd/a", "")
-    write_file("odd/{name}", "")
-    for keys in ["z\r", "\r"] {
-      picker = start("odd -0")
-      expect finish(picker, keys).0 == 0
-      expect picker.stdout_bytes() == system.raw_name_bytes("odd/{name}\0")
-    }
-  })
-}
-
-// In order of their names, a folder at a time.
-const names: List<Text> = [
-  "A b", "a/Ab", "a/a", "a/b", "a b", "aa/b", "ab", "b/a", "b/É語", "bAb", "bb", "é/b",
-]
-
-const ignored_names: List<Text> = ["a/a", "aa/b", "bb"]
-
-// How long after the last run one starts.
-table Pause | time: Duration {
-  moment    | 1s
-  hours     | 2h
-  days      | 50h
-  weeks     | 400h
-}
-
-// A key that follows Enter or Ctrl-C is too late to count, unless Enter had nothing to pick.
-table Ending | bytes: Str     | accepts: Bool {
-  enter      | "\r\t{ctrl_c}" | true
-  line_feed  | "\nb{ctrl_c}"  | true
-  late_esc   | "\r{esc}b"     | true
-  ctrl_c     | "{ctrl_c}\r"   | false
-  escape     | esc            | false
-}
-
-data Visit { pause: Pause, keys: Keys, ending: Ending, print0: Bool }
-type Visits = List<Visit> where it.size <= 3
-
-// `ages` says how long ago each name was chosen.
-fn favored(ages: Map<Text, Duration>) -> List<Entry> {
-  names.sorted_by(name => min(ages.get(name) else 720h, 720h)).map(path => {
-    age = ages.get(path) else 720h
-    boost = 10 * [1h, 24h, 168h, 720h].count(limit => age < limit)
-    Entry { path, boost, is_ignored: ignored_names.has(path) }
-  })
-}
-
-fn expect_runs_like_model(visits: [Visit]) {
-  for name in names { write_file("files/{name}", "") }
-  write_file("files/.git/info/exclude", "/a/a\naa/\nbb")
-
-  var ages = Map<Text, Duration>()
-  for visit in visits {
-    _ = tasks.sleep(visit.pause.time)
-    for _, edit age in ages { age += visit.pause.time }
-
-    var expected = Model { files: favored(ages) }
-    for key in visit.keys { expected.press(key) }
-    chosen = if visit.ending.accepts { expected.selection() } else { [] }
-    for path in chosen { ages[path] = 0s }
-
-    (flag, terminator) = if visit.print0 { ("-0", "\0") } else { ("", "\n") }
-    keys = model.bytes(visit.keys) + visit.ending.bytes
-    (code, printed) = finish(start("files {flag}"), keys)
-    expect printed == chosen.map(path => "files/{path}{terminator}").join("")
-    expect code == if chosen.is_empty() { 130 } else { 0 }
-  }
-
-  // Marking every row prints the whole list, in the order that those runs have left it in.
-  shows_ignored = visits.any(visit => visit.keys.has(:control(:ctrl_g)))
-  rows = Model { files: favored(ages), shows_ignored }.counted()
-  expect finish(start("files"), ctrl_g.repeat(Int(shows_ignored)) + "\t".repeat(rows.size) + "\r")
-    == (0, rows.map(file => "files/{file.path}\n").join(""))
-}
-
-test "run after run, any keys print what a plain picker would" (visits: Visits) with scenarios {
-  with_files(project, () => expect_runs_like_model(visits))
-}
-
-fn busy_visit(edit rng: random.Rng, toggles: Bool) -> Keys {
-  keys = model.busy_keys(edit rng, 8)
-  if toggles { copy model.with_toggles(edit rng, keys)[..8] } else { keys }
-}
-
-test "so do busy runs, which mark several files" with scenarios {
-  var rng = random.new(u64(each(0..12)))
-  toggles = each(false, true)
-  visits = List.filled_by(5, _ => Visit {
-    pause: Pause.all[rng.below(Pause.all.size)],
-    keys: busy_visit(edit rng, toggles),
-    ending: if rng.below(4) == 0 { :ctrl_c } else { :enter },
-    print0: rng.below(2) == 0,
-  })
-
-  with_files(project, () => expect_runs_like_model(visits))
-}
-
-test "a choice stays on top for 30 days" with scenarios {
-  with_files(project, () => {
-    (wait, first) = each((720h - 1m, "src/util.c"), (720h + 1m, "README.md"))
-    expect finish(start(), "util\r").0 == 0
-    _ = tasks.sleep(wait)
-    expect finish(start(), "\r") == (0, "project/{first}\n")
-  })
-}
-
-test "Ctrl-G lists the ignored files among the rest, but not .git" with scenarios {
-  with_files(ignoring_project, () => {
-    picker = start("")
-    expect_list(picker, "", "3/3", three)
-    expect_list(picker, ctrl_g, "+ignored 7/7", seven)
-    expect_list(picker, "HEAD", "+ignored 0/7", ["No path has those letters"])
-    expect finish(picker, ctrl_c) == (130, "")
-  })
-}
-
-test "Ctrl-G keeps the query, which finds and filters ignored files like any other" with scenarios {
-  with_files(ignoring_project, () => {
-    picker = start("")
-    expect_list(picker, "main", "1/3", ["src/[main].ts"])
-    expect_list(picker, ctrl_g, "+ignored 3/7", [
-      "src/[main].ts", "build/[main].js", "src/[main].swp",
-    ])
-    expect screen(picker).starts_with(" > main ")
-    expect_list(picker, " !.swp$", "+ignored 2/7", ["src/[main].ts", "build/[main].js"])
-    expect_list(picker, ctrl_g, "1/3", ["src/[main].ts"])
-    expect finish(picker, ctrl_c) == (130, "")
-  })
-}
-
-test "an ignored file is previewed, printed and remembered, but the next run starts without it"
-    with scenarios {
-  with_files(ignoring_project, () => {
-    picker = start("")
-    expect_list(picker, "env", "0/3", ["No path has those letters"])
-    expect_list(picker, ctrl_g, "+ignored 1/7", [".[env]"])
-    expect_to_show(picker, "<inside .env>")
-    expect finish(picker, "\r") == (0, ".env\n")
-
-    next = start("")
-    expect_list(next, "", "3/3", three)
-    expect_list(next, ctrl_g, "+ignored 7/7", seven)
-    expect finish(next, "\r") == (0, ".env\n")
-  })
-}
-
-test "a recent choice that's ignored comes first after Ctrl-G, and has the cursor" with scenarios {
-  with_files(ignoring_project, () => {
-    expect finish(start(""), "{ctrl_g}debug\r") == (0, "debug.log\n")
-    _ = tasks.sleep(1m)
-    picker = start("")
-    expect_list(picker, "", "3/3", three)
-    expect_list(
-      picker,
-      down + down + ctrl_g,
-      "+ignored 7/7",
-      ["debug.log"] + seven.filter(path => path != "debug.log"),
-    )
-    expect finish(picker, "\r") == (0, "debug.log\n")
-  })
-}
-
-test "Ctrl-G shows what the rules above the folder hide" with scenarios {
-  with_files(ignoring_project, () => {
-    picker = start("src")
-    expect_list(picker, "", "1/1", ["main.ts"])
-    expect_list(picker, ctrl_g, "+ignored 2/2", ["main.swp", "main.ts"])
-    expect finish(picker, "\r") == (0, "src/main.swp\n")
-  })
-}
-
-test "Ctrl-G works where every file is ignored" with scenarios {
-  with_files(project, () => {
-    write_file("other/.gitignore", "*")
-    write_file("other/a.txt", "")
-    picker = start("other")
-    expect_list(picker, "", "0/0", ["No files here"])
-    expect_list(picker, ctrl_g, "+ignored 2/2", [".gitignore", "a.txt"])
-    expect_list(picker, ctrl_g, "0/0", ["No files here"])
-    expect finish(picker, ctrl_c) == (130, "")
-  })
-}
-
 test "an ignored folder that can't be read is reported once, after the screen closes"
     with scenarios {
   with_files(ignoring_project, () => {
@@ -489,49 +215,6 @@ test "a folder that was reported at the start isn't reported again after Ctrl-G"
     expect finish(picker, ctrl_c).0 == 130
     output = picker.terminal_output()
     expect output.count("src/locked") == 1 and output.count("build/secret") == 1
-  })
-}
-
-test "whatever changes on the disk, Ctrl-G loses and repeats no file, and gathers only once"
-    with scenarios {
-  with_files(ignoring_project, () => {
-    picker = start("")
-    write_file(".gitignore", each("", "*"))
-    write_file("build/new.js", "")
-    _ = main_host().edit_disk(disk => disk.files.swap_remove("notes.txt"))
-    eight = (seven + ["build/new.js"]).sorted()
-    expect_list(picker, ctrl_g, "+ignored 8/8", eight)
-
-    write_file("build/too_late.js", "")
-    expect_list(picker, ctrl_g, "3/3", three)
-    expect_list(picker, ctrl_g, "+ignored 8/8", eight)
-    expect finish(picker, ctrl_c) == (130, "")
-  })
-}
-
-test "Ctrl-G ranks by the start of the run, though time passes and another run chooses"
-    with scenarios {
-  with_files(ignoring_project, () => {
-    expect finish(start(""), "notes\r") == (0, "notes.txt\n")
-    _ = tasks.sleep(720h - 1m)
-    picker = start("")
-    _ = tasks.sleep(2m)
-    expect finish(start(""), "{ctrl_g}debug\r") == (0, "debug.log\n")
-
-    expect_list(
-      picker,
-      ctrl_g,
-      "+ignored 7/7",
-      ["notes.txt"] + seven.filter(path => path != "notes.txt"),
-    )
-    expect_list(picker, ctrl_g, "3/3", ["notes.txt", ".gitignore", "src/main.ts"])
-    expect finish(picker, ctrl_c) == (130, "")
-  })
-}
-
-test "an ignored file that was marked is printed, even after Ctrl-G has hidden it" with scenarios {
-  with_files(ignoring_project, () => {
-    expect finish(start(""), "\t{ctrl_g}\t{ctrl_g}\r") == (0, ".gitignore\n.env\n")
   })
 }
 
