@@ -2,8 +2,8 @@
 import tasks
 import server/scenarios { main_host, write_file }
 import ../main {
-  expect_list, expect_to_show, finish, ignoring_project, project, screen, seven, start, three,
-  with_files,
+  all_paths, expect_list, expect_to_show, finish, ignoring_project, project, screen, start,
+  unignored_paths, with_files,
 }
 import ../test_helpers/keys { ctrl_c, ctrl_g, down }
 
@@ -24,8 +24,8 @@ test "the global ignore file hides files, and picking works even if it can't be 
 test "Ctrl-G lists the ignored files among the rest, but not .git" with scenarios {
   with_files(ignoring_project, () => {
     picker = start("")
-    expect_list(picker, "", "3/3", three)
-    expect_list(picker, ctrl_g, "+ignored 7/7", seven)
+    expect_list(picker, "", "3/3", unignored_paths)
+    expect_list(picker, ctrl_g, "+ignored 7/7", all_paths)
     expect_list(picker, "HEAD", "+ignored 0/7", ["No path has those letters"])
     expect finish(picker, ctrl_c) == (130, "")
   })
@@ -76,8 +76,8 @@ test "an ignored file is previewed, printed and remembered, but the next run sta
     expect finish(picker, "\r") == (0, ".env\n")
 
     next = start("")
-    expect_list(next, "", "3/3", three)
-    expect_list(next, ctrl_g, "+ignored 7/7", seven)
+    expect_list(next, "", "3/3", unignored_paths)
+    expect_list(next, ctrl_g, "+ignored 7/7", all_paths)
     expect finish(next, "\r") == (0, ".env\n")
   })
 }
@@ -93,12 +93,12 @@ test "a recent choice that's ignored comes first after Ctrl-G, and has the curso
     expect finish(start(""), "{ctrl_g}debug\r") == (0, "debug.log\n")
     _ = tasks.sleep(1m)
     picker = start("")
-    expect_list(picker, "", "3/3", three)
+    expect_list(picker, "", "3/3", unignored_paths)
     expect_list(
       picker,
       down + down + ctrl_g,
       "+ignored 7/7",
-      ["debug.log"] + seven.filter(path => path != "debug.log"),
+      ["debug.log"] + all_paths.filter(path => path != "debug.log"),
     )
     expect finish(picker, "\r") == (0, "debug.log\n")
   })
@@ -117,7 +117,7 @@ test "Ctrl-G ranks by the start of the run, though time passes and another run c
       picker,
       ctrl_g,
       "+ignored 7/7",
-      ["notes.txt"] + seven.filter(path => path != "notes.txt"),
+      ["notes.txt"] + all_paths.filter(path => path != "notes.txt"),
     )
     expect_list(picker, ctrl_g, "3/3", ["notes.txt", ".gitignore", "src/main.ts"])
     expect finish(picker, ctrl_c) == (130, "")
@@ -131,12 +131,12 @@ test "whatever changes on the disk, Ctrl-G loses and repeats no file, and gather
     write_file(".gitignore", each("", "*"))
     write_file("build/new.js", "")
     _ = main_host().edit_disk(disk => disk.files.swap_remove("notes.txt"))
-    eight = (seven + ["build/new.js"]).sorted()
-    expect_list(picker, ctrl_g, "+ignored 8/8", eight)
+    with_new_file = (all_paths + ["build/new.js"]).sorted()
+    expect_list(picker, ctrl_g, "+ignored 8/8", with_new_file)
 
     write_file("build/too_late.js", "")
-    expect_list(picker, ctrl_g, "3/3", three)
-    expect_list(picker, ctrl_g, "+ignored 8/8", eight)
+    expect_list(picker, ctrl_g, "3/3", unignored_paths)
+    expect_list(picker, ctrl_g, "+ignored 8/8", with_new_file)
     expect finish(picker, ctrl_c) == (130, "")
   })
 }
