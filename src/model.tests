@@ -21,6 +21,8 @@ pub table Letter | char: Char | small: Char {
   bar            | '|'        | '|'
 }
 
+pub type Name = List<Letter> where it.size <= 8
+
 pub type Key = letter(Letter) | control(Control)
 pub type Keys = List<Key> where it.size <= 8
 

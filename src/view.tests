@@ -1,13 +1,11 @@
+// Runs the view with no terminal. The tests that do so are in screens/, with a file for each
+// subject.
 import random
 import system
-import unicode
-import ./model { Entry, Key, Letter, Model }
-import ./test_helpers/frames { below_list, is_lit, list_lines, listed, top_line }
-import ./test_helpers/keys {
-  backspace, ctrl_g, ctrl_h, ctrl_n, ctrl_p, ctrl_w, delete, down, left, page_down, page_up, paste,
-  right, shift_down, shift_tab, shift_up, up,
-}
-import ./test_helpers/samples { decoders, joining_letters }
+import ./model { Entry, Key, Letter, Model, Name }
+import ./test_helpers/frames { below_list, is_lit, list_lines, listed }
+import ./test_helpers/keys { backspace, ctrl_g, down, page_down, page_up, up }
+import ./test_helpers/samples { statements, templates }
 
 fn fake_preview(path: Str) -> Preview {
   Preview {
@@ -17,7 +15,7 @@ fn fake_preview(path: Str) -> Preview {
 }
 
 // The view, running with no terminal.
-type Screen {
+pub data Screen {
   app: App,
   session: ui.Session,
   all_files: List<File>,
@@ -25,13 +23,17 @@ type Screen {
   load_count: Int = 0,
 }
 
-fn Screen.new(paths: List<Text>, size: (Int, Int) = (80, 8), ignored: List<Text> = []) -> Screen {
+pub fn Screen.new(
+  paths: List<Text>,
+  size: (Int, Int) = (80, 8),
+  ignored: List<Text> = [],
+) -> Screen {
   all_files = paths.map(path => File { path })
   picker = Picker.new(all_files.filter(file => not ignored.has(file.path)))
   Screen { app: App { picker }, session: ui.Session.new(size, theme), all_files }
 }
 
-fn Screen.press(edit self, keys: Str) -> tui.Frame {
+pub fn Screen.press(edit self, keys: Str) -> tui.Frame {
   @session.send_keys(keys)
   @session.render((edit provider) => with ui.View = edit provider {
     show(edit @app, fake_preview, _ => {
@@ -39,325 +41,6 @@ fn Screen.press(edit self, keys: Str) -> tui.Frame {
       @all_files
     })
   })
-}
-
-test "the arrows, Ctrl-P and Ctrl-N move the cursor, which stops at the ends" {
-  var screen = Screen(["one", "two"])
-  (previous, next) = each((up, down), (ctrl_p, ctrl_n))
-  expect ui.highlighted_text(screen.press(previous)).contains("one")
-  expect ui.highlighted_text(screen.press(next + next)).contains("two")
-  expect screen.app.picker.selection() == ["two"]
-}
-
-test "Enter accepts" {
-  var screen = Screen(["one"])
-  _ = screen.press(each("\r", "\n"))
-  expect screen.session.has_quit() and screen.app.is_accepted
-}
-
-test "Enter does nothing if there's nothing to pick" {
-  var screen = Screen([])
-  _ = screen.press("\r")
-  expect not screen.session.has_quit() and not screen.app.is_accepted
-}
-
-test "typing narrows the list and lights the letters, and deleting brings it back" {
-  var screen = Screen(["docs/naïve.md", "src/domain.c", "src/main.c"])
-  before = listed(screen.press("m"))
-  expect before == ["src/[m]ain.c", "docs/naïve.[m]d", "src/do[m]ain.c"]
-
-  narrowed = screen.press("ai")
-  expect listed(narrowed) == ["src/[mai]n.c", "src/do[mai]n.c"] and narrowed.text().contains("2/3")
-  expect listed(screen.press("z")) == ["No path has those letters"]
-  expect listed(screen.press(backspace.repeat(3))) == before
-}
-
-const odd_names: List<Text> = ["!todo.txt", "my notes.txt", "mynotes.txt", "users.$id.tsx"]
-
-fn listed_for(paths: List<Text>, query: Str) -> List<Text> {
-  var screen = Screen(paths, size: (80, 12))
-  listed(screen.press(query))
-}
-
-test "words are joined in the order typed" {
-  expect listed_for(decoders, each("json dec", "jsondec"))
-    == ["vendor/[json]/[dec]oder.c", "[json]/[dec]oder.py", "[json]/[dec]oder.pyi"]
-  expect listed_for(decoders, "dec json") == ["No path has those letters"]
-}
-
-test "a space is only looked for after a backslash" {
-  expect listed_for(odd_names, "my notes") == ["[mynotes].txt", "[my] [notes].txt"]
-  expect listed_for(odd_names, `my\ notes`) == ["[my notes].txt"]
-}
-
-test "a filter may stand anywhere, and lights nothing" {
-  expect listed_for(decoders, each("dec 'json", "'json dec", "d 'json ec"))
-    == ["vendor/json/[dec]oder.c", "json/[dec]oder.py", "json/[dec]oder.pyi"]
-}
-
-test "filters take paths away, and a bare sign takes none" {
-  all: List<Text> = [
-    "vendor/json/[dec]oder.c", "json/[dec]oder.py", "json/[dec]oder.pyi", "tests/test_[dec]oder.py",
-  ]
-  expect listed_for(decoders, each("dec", "dec !", "dec !^", "dec $")) == all
-  expect listed_for(decoders, each("dec !test", "dec !test|")) == all[..3]
-  expect listed_for(decoders, "dec !test|vendor") == all[1..3]
-  expect listed_for(decoders, "dec !test|vendor .py$") == all[1..2]
-
-  var screen = Screen(decoders)
-  expect screen.press("dec !test|vendor").text().contains(" 2/6")
-}
-
-test "deleting a query shows each list that typing it showed, in reverse" {
-  var screen = Screen(decoders, size: (80, 12)), lists = List<List<Text>>()
-  for letter in each("dec !test|vendor .py$", `^json\/ \d e\ \\`).chars {
-    lists.push(listed(screen.press("")))
-    _ = screen.press("{letter}")
-  }
-
-  for list in reverse lists { expect listed(screen.press(backspace)) == list }
-}
-
-test "with filters but no letters, the order is that of an empty query" {
-  expect listed_for(decoders, "^json !.pyi$") == ["json/decoder.py", "json/encoder.py"]
-  expect listed_for(decoders, ".c|.md$") == ["README.md", "vendor/json/decoder.c"]
-  expect listed_for(decoders, "^readme.md$") == ["README.md"]
-}
-
-test "an empty list says whether the letters or the filters emptied it, and Enter does nothing" {
-  (paths, query, message) = each(
-    (decoders, "'JSON", "No path passes the filters"),
-    (decoders, "dec 'zzz", "No path passes the filters"),
-    (decoders, "zzz 'json", "No path has those letters"),
-    (List<Text>(), "'json", "No files here"),
-  )
-  var screen = Screen(paths)
-  expect listed(screen.press(query + "\r")) == [message] and not screen.session.has_quit()
-}
-
-test "a mark that a filter hides stays, and is counted as hidden" {
-  var screen = Screen(decoders, size: (80, 12))
-  frame = screen.press("dec\t !vendor")
-  expect listed(frame) == ["json/[dec]oder.py", "json/[dec]oder.pyi", "tests/test_[dec]oder.py"]
-  expect screen.app.picker.cursor == 0 and frame.text().contains("1 marked (1 hidden)")
-
-  _ = screen.press("\t\r")
-  expect screen.app.picker.selection() == ["vendor/json/decoder.c", "json/decoder.py"]
-}
-
-test "any change to the query puts the cursor on the first row, even if the list stays" {
-  var screen = Screen(decoders)
-  expect below_list(screen.press("dec{down}" + each(" ", `\`))) == ["vendor/json/decoder.c"]
-}
-
-test "a name that has a sign or a space in it can be found" {
-  expect listed_for(odd_names, `'y\ n`) == ["my notes.txt"]
-  expect listed_for(odd_names, `\!todo`) == ["[!todo].txt"]
-  expect listed_for(odd_names, "!todo") == odd_names[1..]
-  expect listed_for(odd_names, "$id") == ["users.[$id].tsx"]
-  expect listed_for(odd_names, `users.\$`) == ["[users.$]id.tsx"]
-  expect listed_for(odd_names, "users.$") == ["No path passes the filters"]
-}
-
-// Returns the query line without the count, and with what has the filters' color in brackets.
-fn query_shown(frame: tui.Frame) -> Text {
-  line = frame.runs()[0]
-    .map(run => if run.style == query_input.filter_style { "[{run.text}]" } else { run.text })
-    .join("")
-  line.trim().cut_last(' ').0.trim_prefix(">").trim()
-}
-
-test "on the query line, filters have a color of their own" {
-  (query, shown) = each(
-    ("dec !test|vendor  .py$ x", "dec [!test|vendor]  [.py$] x"),
-    (`語 'y\ 語 \!a $id ^`, `語 ['y\ 語] \!a $id [^]`),
-    ("a".repeat(50) + " !" + "b".repeat(20), "a".repeat(7) + " [!" + "b".repeat(20) + "]"),
-  )
-  var screen = Screen(decoders, size: (38, 8))
-  expect query_shown(screen.press(query)) == shown
-}
-
-test "only an empty query line shows the hint" {
-  var screen = Screen(decoders)
-  expect query_shown(screen.press("")) == "letters  'has  !not  ^start  end$"
-  expect query_shown(screen.press(" ")) == ""
-  expect query_shown(screen.press(backspace)) == "letters  'has  !not  ^start  end$"
-}
-
-test "a starting query is taken as a paste is, and Backspace then deletes the same" {
-  query = each("", "!vendor ", "a\tb\r\nc\x01\x7f\u{9b}\n", "de\u{301}")
-  var started = Screen(decoders), pasted = Screen(decoders)
-  started.app.paste(query)
-  _ = pasted.press(paste(query))
-  for keys in ["", backspace, "c"] {
-    expect started.press(keys).runs() == pasted.press(keys).runs()
-    expect started.app.picker.query == pasted.app.picker.query
-  }
-}
-
-test "a new query puts the cursor on its best match, at the top of the screen" {
-  var screen = Screen(List.filled_by(100, n => "file{n.zero_pad(2)}"))
-  _ = screen.press(down.repeat(50))
-  expect listed(screen.press("f"))[0] == "[f]ile00"
-  expect screen.app.picker.selection() == ["file00"]
-}
-
-test "a marked file stays marked while the filter hides it" {
-  var screen = Screen(["one", "two", "zero"])
-  expect listed(screen.press("\t")) == ["* one", "two", "zero"]
-
-  filtered = screen.press("z\t")
-  expect listed(filtered) == ["* [z]ero"] and filtered.text().contains("2 marked (1 hidden)")
-
-  cleared = screen.press(backspace)
-  expect listed(cleared) == ["* one", "two", "* zero"] and not cleared.text().contains("hidden")
-}
-
-test "Tab moves down and Shift-Tab moves up, and each unmarks a marked file" {
-  var screen = Screen(["one", "two", "zero"])
-  expect listed(screen.press("\t\t" + shift_tab + shift_tab)) == ["* one", "two", "* zero"]
-  expect screen.app.picker.cursor == 0
-}
-
-test "the preview follows the cursor, scrolls, and starts at the top for each file" {
-  var screen = Screen(["one", "two"])
-  expect screen.press("").text().contains(" 1 <one> says 1.")
-  expect screen.press(shift_down).text().contains(" 6 <one> says 6.")
-  expect screen.press(shift_up).text().contains(" 1 <one> says 1.")
-  expect screen.press(shift_down.repeat(9)).text().contains("<one> says no more.")
-  expect screen.press(down).text().contains(" 1 <two> says 1.")
-  expect not screen.press("x").text().contains("says")
-}
-
-test "Page Down moves through the files, and not the preview" {
-  var screen = Screen(List.filled_by(20, n => "file{n}"))
-  expect screen.press(page_down).text().contains("says 1.") and screen.app.picker.cursor > 1
-}
-
-test "Page Up goes back as far as Page Down went" {
-  var screen = Screen(List.filled_by(20, n => "file{n}"))
-  expect ui.highlighted_text(screen.press(down + page_down + page_up)).trim() == "file1"
-}
-
-test "Ctrl-W deletes a word, and Backspace a pasted letter along with its accents" {
-  var screen = Screen(["a b", "a ce\u{301}"])
-  before = listed(screen.press("a "))
-  expect listed(screen.press(paste("ce\u{301}"))) == ["[a] [c\u{e9}]"]
-  expect listed(screen.press(each(ctrl_w, backspace + backspace))) == before
-}
-
-test "deleting a vowel sign brings back the list from before it was typed" {
-  var screen = Screen(["notes", "काम", "कुल"])
-  before = listed(screen.press("क"))
-  expect before.size == 2 and listed(screen.press("\u{93e}")).size == 1
-  expect listed(screen.press(backspace)) == before
-}
-
-test "after a key that does nothing, Backspace still takes back just the vowel sign" {
-  (keys, query, count) = each((right, "क", "1/2"), (delete, "क", "1/2"), (left + right, "", "2/2"))
-  var screen = Screen(["b", "क.txt"])
-  expect screen.press("क\u{93e}{keys}{backspace}").text().contains(count)
-  expect screen.app.picker.query == query
-}
-
-test "letters that are typed before a vowel sign are deleted, and the sign stays" {
-  var screen = Screen(["one"])
-  _ = screen.press("\u{93e}{left}ek{backspace}")
-  expect screen.app.picker.query == "e\u{93e}"
-}
-
-type JoiningLetter = Int where 0 <= it < joining_letters.size
-type Typing = List<JoiningLetter> where it.size <= 5
-type StepsBack = Int where 0 <= it <= 5
-
-test "whatever is typed, wherever in the query, each Backspace takes back one key" (
-  start: Typing,
-  steps_back: StepsBack,
-  added: Typing,
-) {
-  var screen = Screen(["one"]), queries = List<Text>()
-  _ = screen.press(start.map(at => "{joining_letters[at]}").join("") + left.repeat(steps_back))
-  for at in added {
-    queries.push(screen.app.picker.query)
-    _ = screen.press("{joining_letters[at]}")
-  }
-
-  deletion = each(backspace, ctrl_h, down + "\t" + backspace)
-  for query in reverse queries {
-    _ = screen.press(deletion)
-    expect screen.app.picker.query == query
-  }
-}
-
-// Each of these but the first two and the last can also be spelled as several code points.
-const composed_letters = "ae\u{e9}\u{e1}\u{c9}\u{1ec7}\u{439}\u{304c}\u{d55c}/".char_list()
-
-type ComposedLetter = Int where 0 <= it < composed_letters.size
-type Spelling = List<(ComposedLetter, Bool)> where it.size <= 6
-
-test "however a name's and a query's letters are spelled, the same rows and letters show" (
-  names: [Spelling; 3],
-  splits_query: Bool,
-) {
-  composed = names.map(name => name.map(((at, _)) => "{composed_letters[at]}").join("") + "z")
-  mixed = names.map(
-    name => name
-        .map(((at, is_split)) => {
-          letter = "{composed_letters[at]}"
-          if is_split { unicode.nfd(letter) } else { letter }
-        })
-        .join("")
-      + "z"
-  )
-
-  for letter in composed_letters {
-    query = "{letter}z"
-    var plain = Screen(composed), screen = Screen(mixed)
-    rows = listed(screen.press(if splits_query { unicode.nfd(query) } else { query }))
-    expect rows.map(row => unicode.nfc(row)) == listed(plain.press(query))
-
-    // What's picked is spelled as it is on the disk.
-    expect screen.app.picker.selection()
-      == plain.app.picker.hits.first_items(1).map(hit => mixed[hit.file])
-  }
-}
-
-test "Ctrl-G shows and hides the ignored files, and only the first press gathers them" {
-  var screen = Screen(["a.o", "b.c", "c.o"], ignored: ["a.o", "c.o"])
-  expect listed(screen.press(".")) == ["b[.]c"] and screen.load_count == 0
-  for _ in 0..2 {
-    shown = screen.press(ctrl_g)
-    expect listed(shown) == ["a[.]o", "b[.]c", "c[.]o"]
-      and top_line(shown).ends_with(" +ignored 3/3")
-
-    hidden = screen.press(ctrl_g)
-    expect listed(hidden) == ["b[.]c"] and top_line(hidden).words().list() == [">", ".", "1/1"]
-  }
-
-  expect screen.load_count == 1
-}
-
-test "each Ctrl-G puts the cursor on the first row, even if nothing is ignored" {
-  var screen = Screen(List.filled_by(100, n => "file{n.zero_pad(2)}"))
-  for _ in 0..3 {
-    expect listed(screen.press(down.repeat(50) + ctrl_g))[0] == "file00"
-    expect screen.app.picker.selection() == ["file00"]
-  }
-}
-
-test "after Ctrl-G, Backspace still takes back one key, and leaves the ignored files as they are" {
-  var screen = Screen(["notes", "काम", "कुल"], ignored: ["कुल"])
-  expect listed(screen.press("क\u{93e}{ctrl_g}{backspace}")).size == 2
-  expect listed(screen.press("\u{93e}{ctrl_g}{backspace}")).size == 1
-  expect screen.app.picker.query == "क"
-}
-
-test "a mark that Ctrl-G hides stays, and is counted as hidden" {
-  var screen = Screen([".env", "notes"], ignored: [".env"])
-  frame = screen.press("{ctrl_g}\t{ctrl_g}")
-  expect listed(frame) == ["notes"] and frame.text().contains("1 marked (1 hidden)")
-  expect screen.app.picker.selection() == [".env"]
-  expect listed(screen.press(ctrl_g)) == ["* .env", "notes"]
 }
 
 test "the key help fits 80 columns, and keeps Esc and Ctrl-G beside a count of marks" {
@@ -378,8 +61,6 @@ test "a long path is shortened around its lit letters" {
   expect listed(screen.press("webx"))[0] == "[web]…own/in/the/tree/of/folders/[x]0.c"
 }
 
-const templates = "services/billing/invoices/templates"
-
 test "a row whose lit letters don't fit on one line goes on to the next" {
   var screen = Screen(
     ["{templates}/monthly_statement_summary.html", "{templates}/monthly_statement_summary.json"],
@@ -396,8 +77,6 @@ test "a row whose lit letters don't fit on one line goes on to the next" {
   highlighted = ui.highlighted_text(frame)
   expect highlighted.lines().size == 2 and highlighted.contains(".json")
 }
-
-const statements = List.filled_by(30, n => "{templates}/monthly_statement_{n.zero_pad(2)}.html")
 
 test "a row keeps its file's name, and goes on to another line for it" {
   var screen = Screen(statements, size: (80, 24))
@@ -623,7 +302,6 @@ fn expect_top_and_bottom_like_model(frame: tui.Frame, expected: Model) {
   expect lines[frame.rows - 1].starts_with(" {marks}Enter")
 }
 
-type Name = List<Letter> where it.size <= 8
 type Files = List<(Name, Bonus)> where it.size <= 12
 type Bonus = Int where 0 <= it <= 4
 type Height = Int where 5 <= it <= 10
