@@ -130,7 +130,7 @@ test "a run whose clock is far behind doesn't wipe out the other choices" {
   expect history.boosts("/top", ["a"]) == [("a", 40)]
 }
 
-test "nor does a run whose clock is far ahead" {
+test "a run whose clock is far ahead doesn't wipe out the other choices" {
   var history = History {}
   history.remember("/top", ["a"], today - 1m)
   history.remember("/top", ["b"], today + day * 31)

@@ -69,7 +69,7 @@ fn add_up(path: [Char], places: [Size]) -> Int {
   total
 }
 
-test "it agrees with trying every way to place the letters" (
+test "the best score agrees with trying every way to place the letters" (
   letters: ShortPath,
   typed: ShortQuery,
 ) {
