@@ -39,6 +39,10 @@ test "a word after a dash, an apostrophe or an acronym beats the middle of anoth
   expect ranked([inside, at_start], query) == [at_start, inside]
 }
 
+test "an exact name earns nothing extra, so a letter that starts a word beats it" {
+  expect ranked(["filename", "fileName.ts"], "filename") == ["fileName.ts", "filename"]
+}
+
 test "a Greek or Turkish name in capitals is found by its small letters" {
   (query, path) = each(("οδος", "ΟΔΟΣ.txt"), ("ışık", "IŞIK.txt"))
   expect ranked([path], query) == [path]

@@ -14,7 +14,7 @@ ALTERNATE_SCREEN, BRACKETED_PASTE = 1049, 2004
 
 
 class Picker:
-    def __init__(self, *arguments, **variables):
+    def __init__(self, *arguments, output=None, **variables):
         self.terminal, device = os.openpty()
         fcntl.ioctl(device, termios.TIOCSWINSZ, struct.pack("HHHH", 24, 100, 0, 0))
         self.modes_at_start = termios.tcgetattr(device)
@@ -23,7 +23,7 @@ class Picker:
         self.process = subprocess.Popen(
             [os.environ["PROGRAM"], *arguments],
             stdin=device,
-            stdout=self.output,
+            stdout=output or self.output,
             stderr=device,
             env={"TERM": "xterm", "XDG_STATE_HOME": os.path.abspath("state"), **variables},
             start_new_session=True,

@@ -85,6 +85,17 @@ test "a special key, a click or a paste doesn't cancel, even if it arrives in tw
   })
 }
 
+test "during the first gathering, an Esc behind Enter is too late, but a Ctrl-C isn't"
+    with scenarios {
+  with_files(ignoring_project, () => {
+    (key, ending) = each((esc, (0, ".gitignore\n")), (ctrl_c, (130, "")))
+    picker = start_at(:first_gathering, "\r" + key)
+    _ = tasks.sleep(1s)
+    resume_disk()
+    expect finish(picker, "") == ending
+  })
+}
+
 test "Ctrl-C ends the first gathering, though the disk is stuck and other keys are waiting"
     with scenarios {
   with_files(ignoring_project, () => {

@@ -10,6 +10,15 @@ test "-q without a value is a usage error" with scenarios {
   })
 }
 
+test "a second folder is a usage error" with scenarios {
+  with_files(project, () => {
+    result = run_command("a b")
+    expect result.exit_code == 2
+      and result.stdout == ""
+      and result.stderr.contains("too many arguments")
+  })
+}
+
 test "a missing folder or terminal is an error" with scenarios {
   with_files(project, () => {
     missing = run_command("nowhere")

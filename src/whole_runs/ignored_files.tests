@@ -2,7 +2,7 @@
 import tasks
 import server/scenarios { main_host, write_file }
 import ../main {
-  all_paths, expect_list, expect_to_show, finish, ignoring_project, project, screen, start,
+  Files, all_paths, expect_list, expect_to_show, finish, ignoring_project, project, screen, start,
   unignored_paths, with_files,
 }
 import ../test_helpers/keys { ctrl_c, ctrl_g, down }
@@ -51,6 +51,23 @@ test "Ctrl-G shows what the rules above the folder hide" with scenarios {
     expect_list(picker, "", "1/1", ["main.ts"])
     expect_list(picker, ctrl_g, "+ignored 2/2", ["main.swp", "main.ts"])
     expect finish(picker, "\r") == (0, "src/main.swp\n")
+  })
+}
+
+test "in an ignored folder, the rules above it don't count, but those inside it do" with scenarios {
+  files: Files = [
+    (".git/HEAD", ""),
+    (".gitignore", "build/\n*.o\n"),
+    ("build/.gitignore", "*.tmp\n"),
+    ("build/out/a.o", ""),
+    ("build/out/b.tmp", ""),
+    ("build/out/c.js", ""),
+  ]
+  with_files(files, () => {
+    picker = start("build/out")
+    expect_list(picker, "", "2/2", ["a.o", "c.js"])
+    expect_list(picker, ctrl_g, "+ignored 3/3", ["a.o", "b.tmp", "c.js"])
+    expect finish(picker, ctrl_c) == (130, "")
   })
 }
 

@@ -36,6 +36,12 @@ test "a name with a line break is only printed with -0" with scenarios {
   })
 }
 
+test "a folder that starts with a dash is named after --, and printed with ./" with scenarios {
+  with_files(empty_files(["-x/a", "-x/b"]), () => {
+    expect finish(start("--print0 -- -x"), "\t\t\r") == (0, "./-x/a\0./-x/b\0")
+  })
+}
+
 test "a path that would start with a plus is printed with ./, and listed without" with scenarios {
   paths: List<Text> = ["+lib/x.ts", "+page.svelte", "a+b.txt", "src/+layout.ts"]
   (flag, ending) = each(("", "\n"), ("-0", "\0"))

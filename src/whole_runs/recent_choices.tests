@@ -1,9 +1,13 @@
 // Remembering choices, and favoring them in later runs.
+import io
 import sim
 import system
 import tasks
 import server/scenarios { read_file, write_file }
-import ../main { expect_list, finish, history_path, project, start, warnings, with_files }
+import ../main {
+  empty_files, expect_list, finish, history_path, project, replace_on_disk, start, warnings,
+  with_files,
+}
 import ../test_helpers/keys { ctrl_c }
 
 // Marks all three files to see their order. That chooses them all, so do it last.
@@ -98,5 +102,21 @@ test "a damaged history is reported and left alone, and picking still works" wit
     expect finish(picker, "main\r") == (0, "project/src/main.c\n")
     expect picker.terminal_output().contains("is damaged")
     expect read_file(history_path) == "shopping list"
+  })
+}
+
+test "a history that's a link out of its folder is left alone, and picking still works"
+    with scenarios {
+  with_files(empty_files(["a", "b"]), () => {
+    expect finish(start(""), "b\r") == (0, "b\n")
+    saved = read_file(history_path) else panic("a choice was saved")
+    write_file("/moved.json", saved)
+    replace_on_disk(history_path, :link("/moved.json"))
+
+    picker = start("")
+    expect finish(picker, "\r") == (0, "b\n")
+    expect warnings(picker) is [warning] and warning.starts_with("pick: can't remember this choice")
+    expect io.stat_no_follow(system.any_path(history_path))?.kind is some(:link)
+    expect read_file("/moved.json") == saved
   })
 }
