@@ -45,7 +45,6 @@ type Start {
   folder: Text,
   recent: History,
   time: Moment,
-  reported: Set<Text>,
 }
 
 // Returns the paths that the user picked, which are none after a cancel. The terminal is taken
@@ -60,7 +59,7 @@ fn pick_on_terminal(options: Options, top: Path, folder: Str) -> List<Text> {
     }
   }))
 
-  report(problems)
+  for problem in problems { warn(problem) }
 
   // This takes effect when main returns.
   if received is some(signal) { Signals.exit_with_signal(signal) }
@@ -81,11 +80,14 @@ fn gather_and_pick(
     }
   }
 
+  // Only the screen is drawn.
+  claim never uses Stdout except [ScreenIo]
+
   listing = first_gathering.run(top, canceled_code) else return []
+  start = Start { top, folder, recent: load_history(edit problems), time: Clock.now() }
   problems.extend(listing.problems)
 
-  (picker, start) = new_picker(top, folder, listing)
-  var app = App { picker }
+  var app = App { picker: Picker.new(start.favor(take listing.paths)) }
   if options.query is some(query) { app.paste(query.text()) }
   run_on_screen(edit app, start, edit problems)
   if app.is_accepted { app.picker.selection() } else { [] }
@@ -135,22 +137,16 @@ fn gone_warning(options: Options, path: Str) -> Text {
   "{printf.replace_control_chars(printed)} is no longer a file"
 }
 
-fn report(problems: [Text]) {
-  for problem in problems { Log.line("pick: {system.unquoted_line(problem)}") }
-}
+fn warn(message: Str) { Log.line("pick: {system.unquoted_line(message)}") }
 
-// Returns the picker for the files below `top`, whose absolute path is `folder`.
-fn new_picker(top: Path, folder: Str, listing: tree.Listing) -> (Picker, Start) {
-  claim never uses Stdout
-
-  recent = history_file.load() catch e {
-    Log.line("pick: can't favor recent files: {e}")
+fn load_history(edit problems: List<Text>) -> History {
+  history_file.load() catch e {
+    problems.push("can't favor recent files: {e}")
     History {}
   }
-
-  start = Start { top, folder, recent, time: Clock.now(), reported: Set.of(listing.problems) }
-  (Picker.new(start.recent.favor(folder, listing.paths, start.time)), start)
 }
+
+fn Start.favor(self, take paths: List<Text>) -> List<File> { @recent.favor(@folder, paths, @time) }
 
 // Returns the `listed` files and the ignored ones, and adds any new problem to `problems`. Returns
 // none if a signal came first.
@@ -168,8 +164,9 @@ fn all_files(start: Start, listed: [File], edit problems: List<Text>) -> List<Fi
   }
 
   listing = try tree.gather_all(start.top, Set.of(listed.map(file => file.path)))
-  problems.append(listing.problems.filter(problem => not start.reported.has(problem)))
-  start.recent.favor(start.folder, listing.paths, start.time)
+  known = Set.of(problems)
+  problems.append(listing.problems.filter(problem => not known.has(problem)))
+  start.favor(take listing.paths)
 }
 
 fn run(options: Options) -> u8 {
@@ -197,11 +194,11 @@ fn run(options: Options) -> u8 {
   // These are found first, since whatever reads the output may remove a file at once.
   gone = selection.filter(path => tree.is_gone(top, path))
   print_selection(options, selection)
-  report(gone.map(path => gone_warning(options, path)))
+  for path in gone { warn(gone_warning(options, path)) }
 
   // The user has what they came for, so this doesn't fail the run.
   history_file.remember(folder, selection, Clock.now()) catch e {
-    Log.line("pick: can't remember this choice: {e}")
+    warn("can't remember this choice: {e}")
   }
 
   0

@@ -71,6 +71,17 @@ test "with XDG_STATE_HOME set, a run needs no home folder" with scenarios {
   })
 }
 
+test "with nowhere to keep the history, picking still works, with two warnings" with scenarios {
+  with_files(empty_files(["a", "b"]), ["HOME=", "XDG_STATE_HOME="], () => {
+    picker = start("")
+    expect finish(picker, "\r") == (0, "a\n")
+    expect warnings(picker) == [
+      "pick: can't favor recent files: HOME: it isn't set",
+      "pick: can't remember this choice: HOME: it isn't set",
+    ]
+  })
+}
+
 test "pickers that finish at the same time keep each other's choices" with scenarios {
   with_files(project, () => {
     pickers = [(start(), "main\r"), (start(), "util\r")]

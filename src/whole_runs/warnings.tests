@@ -1,12 +1,28 @@
 // The warnings for what can't be read, and for a picked file that has gone.
 import io
 import system
-import server/scenarios { read_file }
+import server/scenarios { read_file, write_file }
 import ../main {
   Replacement, all_paths, empty_files, expect_list, expect_to_show, finish, history_path,
   ignoring_project, make_unreadable, replace_on_disk, screen, start, warnings, with_files,
 }
 import ../test_helpers/keys { ctrl_c, ctrl_g, esc }
+
+test "warnings of every kind can be read once the screen has closed, in a fixed order"
+    with scenarios {
+  with_files(empty_files(["a", "b", "x/.gitignore/in"]), () => {
+    write_file(history_path, "shopping list")
+    picker = start("")
+    replace_on_disk("a", :nothing)
+    expect finish(picker, "\r") == (0, "a\n")
+    expect warnings(picker).map(line => line.trim_prefix("pick: ").cut(':').0) == [
+      "can't favor recent files",
+      "can't read the ignore rules",
+      "a is no longer a file",
+      "can't remember this choice",
+    ]
+  })
+}
 
 test "every warning of the first gathering can be read afterwards" with scenarios {
   with_files(ignoring_project, () => {
