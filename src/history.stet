@@ -23,19 +23,19 @@ fn boost_for(age: Duration) -> Boost {
   if age < favored_for { 10 } else { 0 }
 }
 
-fn absolute(folder: Str, path: Str) -> Text { "{folder.trim_suffix("/")}/{path}" }
+fn absolute(location: Str, path: Str) -> Text { "{location.trim_suffix("/")}/{path}" }
 
 // The chosen files have this date. Any other keeps its own, whatever the clock says.
 spec fn History.is_after_choosing(
   self,
   earlier: History,
-  folder: Str,
+  location: Str,
   paths: [Text],
   now: Moment,
 ) -> Bool {
   every key: Text {
     @chosen_at.get(key)
-      == if paths.any(path => absolute(folder, path) == key) {
+      == if paths.any(path => absolute(location, path) == key) {
         some(now)
       } else {
         earlier.chosen_at.get(key)
@@ -43,43 +43,43 @@ spec fn History.is_after_choosing(
   }
 }
 
-// `paths` are relative to `folder`, which is absolute.
-pub fn History.remember(edit self, folder: Str, paths: [Text], now: Moment) {
-  claim @is_after_choosing(old self, folder, paths, now)
+// `paths` are relative to `location`, which is a folder's absolute path.
+pub fn History.remember(edit self, location: Str, paths: [Text], now: Moment) {
+  claim @is_after_choosing(old self, location, paths, now)
 
   // No date is dropped for being too old or too new, since it may be this run's clock that's wrong.
-  for path in paths { @chosen_at[absolute(folder, path)] = now }
+  for path in paths { @chosen_at[absolute(location, path)] = now }
 }
 
 // Returns how long ago a file was chosen, or `favored_for` if that wasn't recently. A date in
 // the future counts by how far off it is, so that it can't outrank every real choice until then.
-fn History.age_of(self, folder: Str, path: Str, now: Moment) -> Duration {
-  time = @chosen_at.get(absolute(folder, path)) else return favored_for
+fn History.age_of(self, location: Str, path: Str, now: Moment) -> Duration {
+  time = @chosen_at.get(absolute(location, path)) else return favored_for
   min((now - time).abs(), favored_for)
 }
 
 // The later choice goes first, and otherwise the path that was gathered first.
 spec fn History.goes_before(
   self,
-  folder: Str,
+  location: Str,
   paths: [Text],
   now: Moment,
   path: Text,
   other: Text,
 ) -> Bool {
-  age = @age_of(folder, path, now)
-  other_age = @age_of(folder, other, now)
+  age = @age_of(location, path, now)
+  other_age = @age_of(location, other, now)
   age < other_age or (age == other_age and appears_before(paths, path, other))
 }
 
 // Returns a File for each path. The recently chosen come first, from the latest back, and the rest
 // keep their order.
-pub fn History.favor(self, folder: Str, take paths: List<Text>, now: Moment) -> List<File> {
+pub fn History.favor(self, location: Str, take paths: List<Text>, now: Moment) -> List<File> {
   claim is_permutation(result.map(file => file.path), paths)
-  claim every file in result { file.boost == boost_for(@age_of(folder, file.path, now)) }
+  claim every file in result { file.boost == boost_for(@age_of(location, file.path, now)) }
   claim every j in 0..result.size {
     every i in 0..j {
-      @goes_before(folder, paths, now, result[i].path, result[j].path)
+      @goes_before(location, paths, now, result[i].path, result[j].path)
     }
   }
 
@@ -90,13 +90,13 @@ pub fn History.favor(self, folder: Str, take paths: List<Text>, now: Moment) -> 
       (old paths)[..at],
     )
     invariant every entry in recent {
-      entry.0 == @age_of(folder, entry.1.path, now)
+      entry.0 == @age_of(location, entry.1.path, now)
         and entry.0 < favored_for
         and entry.1.boost == boost_for(entry.0)
     }
 
     invariant every file in others {
-      @age_of(folder, file.path, now) == favored_for and file.boost == 0
+      @age_of(location, file.path, now) == favored_for and file.boost == 0
     }
 
     // Both lists are in the order that was gathered.
@@ -110,7 +110,7 @@ pub fn History.favor(self, folder: Str, take paths: List<Text>, now: Moment) -> 
       every i in 0..j { appears_before(old paths, others[i].path, others[j].path) }
     }
 
-    age = @age_of(folder, path, now)
+    age = @age_of(location, path, now)
     if age < favored_for {
       recent.push((age, File { path, boost: boost_for(age) }))
     } else {
@@ -129,7 +129,7 @@ pub fn History.favor(self, folder: Str, take paths: List<Text>, now: Moment) -> 
   }
 
   prove every entry in recent {
-    entry.0 == @age_of(folder, entry.1.path, now) and entry.0 < favored_for
+    entry.0 == @age_of(location, entry.1.path, now) and entry.0 < favored_for
   }
 
   spec rest = others.map(file => file.path)

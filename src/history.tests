@@ -2,8 +2,8 @@ import ./ranking
 
 const today = Moment.from_seconds(1_800_000_000)
 
-fn History.boosts(self, folder: Str, paths: List<Text>) -> List<(Text, Int)> {
-  @favor(folder, paths, today).map(file => (file.path, Int(file.boost)))
+fn History.boosts(self, location: Str, paths: List<Text>) -> List<(Text, Int)> {
+  @favor(location, paths, today).map(file => (file.path, Int(file.boost)))
 }
 
 test "a choice fades, and counts for nothing after 30 days" {

@@ -30,12 +30,12 @@ pub fn load() -> History {
 }
 
 // This reads the file again, to keep what other runs have added since this one began.
-pub fn remember(folder: Str, chosen: [Text], now: Moment) {
+pub fn remember(location: Str, chosen: [Text], now: Moment) {
   io.make_private_folders(state_folder())
   path: Path = "{state_folder()}/history.json"
   io.update_private(path, wait: time_to_wait, contents => {
     var history = if contents is some(saved) { decode(path, saved) } else { History {} }
-    history.remember(folder, chosen, now)
+    history.remember(location, chosen, now)
     json.encode(history).into_bytes()
   })
 }

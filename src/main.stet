@@ -21,13 +21,13 @@ import ./view { App }
 
 // Finds a file below FOLDER, or the working folder, from a few of its letters, and prints its path.
 data Options {
-  folder: cli.File?,
+  given_folder: cli.File?,
   print0: Bool,         // end each path with a NUL byte instead of a newline
   query: cli.AnyText?,  // start as if QUERY had been pasted
 }
 
 Options is cli.Cli {
-  folder as "FOLDER", print0 as "-0 --print0", query as "-q --query QUERY"
+  given_folder as "FOLDER", print0 as "-0 --print0", query as "-q --query QUERY"
 }
 
 // How long the program has to finish after a signal such as SIGTERM.
@@ -42,7 +42,7 @@ type Failure { message: LogLine }
 type Start {
   top: Path,
   // The absolute path of `top`.
-  folder: Text,
+  location: Text,
   recent: History,
   time: Moment,
 }
@@ -50,12 +50,12 @@ type Start {
 // Returns the paths that the user picked, which are none after a cancel. The terminal is taken
 // before the files are gathered, or it would act on keys such as Backspace itself. The screen goes
 // there even if standard output is a pipe, as in `vim "$(pick)"`.
-fn pick_on_terminal(options: Options, top: Path, folder: Str) -> List<Text> {
+fn pick_on_terminal(options: Options, top: Path, location: Str) -> List<Text> {
   var selection = List<Text>(), problems = List<Text>()
   if not Terminal.is_terminal(:input) { _ = terminal.take_over_input() }
   (_, received) = terminal.take_over_output(() => terminal.full_screen(time_to_stop, screen => {
     with ScreenIo = screen.io(), Typed = Backlog.new() {
-      selection = gather_and_pick(options, top, folder, edit problems)
+      selection = gather_and_pick(options, top, location, edit problems)
     }
   }))
 
@@ -69,7 +69,7 @@ fn pick_on_terminal(options: Options, top: Path, folder: Str) -> List<Text> {
 fn gather_and_pick(
   options: Options,
   top: Path,
-  folder: Str,
+  location: Str,
   edit problems: List<Text>,
 ) -> List<Text> {
   // The screen starts with every path that was gathered, and none is added or repeated.
@@ -84,7 +84,7 @@ fn gather_and_pick(
   claim never uses Stdout except [ScreenIo]
 
   listing = first_gathering.run(top, canceled_code) else return []
-  start = Start { top, folder, recent: load_history(edit problems), time: Clock.now() }
+  start = Start { top, location, recent: load_history(edit problems), time: Clock.now() }
   problems.extend(listing.problems)
 
   var app = App { picker: Picker.new(start.favor(take listing.paths)) }
@@ -115,17 +115,17 @@ fn as_printed(name: Str, is_for_reading: Bool) -> Text {
 fn print_selection(options: Options, selection: [Text]) {
   claim if succeeds and Terminal.is_terminal(:output) returned false {
     io.printed() == output.encode(
-      options.folder?.text(),
+      options.given_folder?.text(),
       selection,
       if options.print0 { :nul } else { :newline },
     )
   }
 
   is_for_reading = Terminal.is_terminal(:output)
-  folder = options.folder.map(given => as_printed(given.text(), is_for_reading))
+  given_folder = options.given_folder.map(given => as_printed(given.text(), is_for_reading))
   paths = selection.map(path => as_printed(path, is_for_reading))
   terminator: output.Terminator = if options.print0 { :nul } else { :newline }
-  bytes = output.encode(folder, paths, terminator) catch e {
+  bytes = output.encode(given_folder, paths, terminator) catch e {
     fail Failure { message: "{e.path} has a line break in it, so it can only be printed with -0" }
   }
 
@@ -133,7 +133,7 @@ fn print_selection(options: Options, selection: [Text]) {
 }
 
 fn gone_warning(options: Options, path: Str) -> Text {
-  printed = output.from_working_folder(options.folder?.text(), path)
+  printed = output.from_working_folder(options.given_folder?.text(), path)
   "{printf.replace_control_chars(printed)} is no longer a file"
 }
 
@@ -146,7 +146,9 @@ fn load_history(edit problems: List<Text>) -> History {
   }
 }
 
-fn Start.favor(self, take paths: List<Text>) -> List<File> { @recent.favor(@folder, paths, @time) }
+fn Start.favor(self, take paths: List<Text>) -> List<File> {
+  @recent.favor(@location, paths, @time)
+}
 
 // Returns the `listed` files and the ignored ones, and adds any new problem to `problems`. Returns
 // none if a signal came first.
@@ -180,12 +182,12 @@ fn run(options: Options) -> u8 {
   // Only what was printed is remembered.
   claim before history_file.remember(_, chosen, _) { print_selection(_, chosen) returned _ }
 
-  top: Path = if options.folder is some(given) { given.path() } else { "." }
-  folder = io.real_path(top) catch e { fail Failure { message: "{e}" } }
+  top: Path = if options.given_folder is some(given) { given.path() } else { "." }
+  location = io.real_path(top) catch e { fail Failure { message: "{e}" } }
 
   // A wrong folder is reported without touching the terminal.
   _ = io.Folder.open_to_read(top) catch e { fail Failure { message: "{e}" } }
-  selection = pick_on_terminal(options, top, folder) catch e {
+  selection = pick_on_terminal(options, top, location) catch e {
     fail Failure { message: if e is io.Error(_) { "{e}" } else { "can't use the terminal: {e}" } }
   }
 
@@ -197,7 +199,7 @@ fn run(options: Options) -> u8 {
   for path in gone { warn(gone_warning(options, path)) }
 
   // The user has what they came for, so this doesn't fail the run.
-  history_file.remember(folder, selection, Clock.now()) catch e {
+  history_file.remember(location, selection, Clock.now()) catch e {
     warn("can't remember this choice: {e}")
   }
 

@@ -9,11 +9,12 @@ pub table Terminator | byte: u8 {
 // A path has the terminator in it, so a reader would take it for two other paths.
 pub data AmbiguousPath { path: Text }
 
-// Returns a path that names the file from the working folder. `folder` is as the user gave it.
-pub fn from_working_folder(folder: Str?, path: Str) -> Text {
+// Returns a path that names the file from the working folder. `given_folder` is the user's
+// argument.
+pub fn from_working_folder(given_folder: Str?, path: Str) -> Text {
   claim result.ends_with(path)
 
-  joined = match folder {
+  joined = match given_folder {
     none => "{path}"
     some(given) if given.ends_with("/") => "{given}{path}"
     some(given) => "{given}/{path}"
@@ -23,17 +24,17 @@ pub fn from_working_folder(folder: Str?, path: Str) -> Text {
   if joined.starts_with("-") or joined.starts_with("+") { "./{joined}" } else { joined }
 }
 
-fn name_bytes(folder: Str?, path: Str) -> List<u8> {
+fn name_bytes(given_folder: Str?, path: Str) -> List<u8> {
   // No program takes it for an option or a command.
   claim result.first() is not some('-' | '+')
 
-  system.raw_name_bytes(from_working_folder(folder, path))
+  system.raw_name_bytes(from_working_folder(given_folder, path))
 }
 
-pub fn encode(folder: Str?, paths: [Text], terminator: Terminator) -> List<u8> {
-  claim fails == paths.any(path => name_bytes(folder, path).has(terminator.byte))
+pub fn encode(given_folder: Str?, paths: [Text], terminator: Terminator) -> List<u8> {
+  claim fails == paths.any(path => name_bytes(given_folder, path).has(terminator.byte))
   claim if succeeds {
-    result == paths.flat_map(path => name_bytes(folder, path) + [terminator.byte])
+    result == paths.flat_map(path => name_bytes(given_folder, path) + [terminator.byte])
   }
 
   // Whatever the names have in them, a reader finds as many paths as were chosen.
@@ -41,7 +42,7 @@ pub fn encode(folder: Str?, paths: [Text], terminator: Terminator) -> List<u8> {
 
   var output = List<u8>()
   for path in paths {
-    bytes = name_bytes(folder, path)
+    bytes = name_bytes(given_folder, path)
     if bytes.has(terminator.byte) { fail AmbiguousPath { path } }
     output.extend(bytes)
     output.push(terminator.byte)

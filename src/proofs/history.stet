@@ -2,7 +2,7 @@
 part of history
 
 // The paths that a run lists for some letters, from the top down. Only proofs and tests call this.
-fn History.listed(self, folder: Str, paths: List<Text>, now: Moment, query: Str) -> List<Text> {
+fn History.listed(self, location: Str, paths: List<Text>, now: Moment, query: Str) -> List<Text> {
   claim every path in result { paths.has(path) and score_of(path, query) is not none }
   claim every path in paths {
     if score_of(path, query) is not none { result.has(path) }
@@ -10,11 +10,11 @@ fn History.listed(self, folder: Str, paths: List<Text>, now: Moment, query: Str)
 
   claim every j in 0..result.size {
     every i in 0..j {
-      @belongs_above(folder, paths, now, query, result[i], result[j])
+      @belongs_above(location, paths, now, query, result[i], result[j])
     }
   }
 
-  files = @favor(folder, paths, now)
+  files = @favor(location, paths, now)
   hits = ranking.rank(files, query)
 
   prove every position, file in files {
@@ -33,21 +33,21 @@ spec fn score_of(path: Text, query: Str) -> Int? {
 // The order of the list, in terms of the paths and not their positions.
 spec fn History.belongs_above(
   self,
-  folder: Str,
+  location: Str,
   paths: [Text],
   now: Moment,
   query: Str,
   path: Text,
   other: Text,
 ) -> Bool {
-  points = (score_of(path, query) else 0) + boost_for(@age_of(folder, path, now))
-  other_points = (score_of(other, query) else 0) + boost_for(@age_of(folder, other, now))
+  points = (score_of(path, query) else 0) + boost_for(@age_of(location, path, now))
+  other_points = (score_of(other, query) else 0) + boost_for(@age_of(location, other, now))
   if points != other_points { return points > other_points }
   if not letters_of(query).is_empty() and letters_of(path).size != letters_of(other).size {
     return letters_of(path).size < letters_of(other).size
   }
 
-  @goes_before(folder, paths, now, path, other)
+  @goes_before(location, paths, now, path, other)
 }
 
 // A choice makes its file no older, and no other file younger.
@@ -57,16 +57,16 @@ proof fn ages_after_choosing(
   chosen_in: Str,
   chosen: [Text],
   chosen_at: Moment,
-  folder: Str,
+  location: Str,
   now: Moment,
   path: Text,
 ) {
   require later.is_after_choosing(earlier, chosen_in, chosen, chosen_at), now >= chosen_at
-  claim if not chosen.any(pick => absolute(chosen_in, pick) == absolute(folder, path)) {
-    later.age_of(folder, path, now) >= earlier.age_of(folder, path, now)
-  } else if (earlier.chosen_at.get(absolute(folder, path)) else chosen_at) <= chosen_at
+  claim if not chosen.any(pick => absolute(chosen_in, pick) == absolute(location, path)) {
+    later.age_of(location, path, now) >= earlier.age_of(location, path, now)
+  } else if (earlier.chosen_at.get(absolute(location, path)) else chosen_at) <= chosen_at
       or now == chosen_at {
-    later.age_of(folder, path, now) <= earlier.age_of(folder, path, now)
+    later.age_of(location, path, now) <= earlier.age_of(location, path, now)
   }
 }
 
@@ -78,7 +78,7 @@ pub proof fn choosing_never_lowers_a_file(
   chosen_in: Str,
   chosen: [Text],
   chosen_at: Moment,
-  folder: Str,
+  location: Str,
   paths: List<Text>,
   now: Moment,
   query: Str,
@@ -86,36 +86,36 @@ pub proof fn choosing_never_lowers_a_file(
   other: Text,
 ) {
   require later.is_after_choosing(earlier, chosen_in, chosen, chosen_at)
-  require chosen.any(pick => absolute(chosen_in, pick) == absolute(folder, path))
-  require not chosen.any(pick => absolute(chosen_in, pick) == absolute(folder, other))
+  require chosen.any(pick => absolute(chosen_in, pick) == absolute(location, path))
+  require not chosen.any(pick => absolute(chosen_in, pick) == absolute(location, other))
   require paths.all_distinct(each_path => each_path)
 
   // If the file had a date in the future, that would have come closer as time passed.
   require now >= chosen_at
-  require if earlier.chosen_at.get(absolute(folder, path)) is some(time) {
+  require if earlier.chosen_at.get(absolute(location, path)) is some(time) {
     time <= chosen_at or now == chosen_at
   }
 
-  claim if earlier.listed(folder, paths, now, query) returns without
-      and later.listed(folder, paths, now, query) returns rows {
+  claim if earlier.listed(location, paths, now, query) returns without
+      and later.listed(location, paths, now, query) returns rows {
     if appears_before(without, path, other) { appears_before(rows, path, other) }
   }
 
-  if earlier.listed(folder, paths, now, query) returns without
-      and later.listed(folder, paths, now, query) returns rows
+  if earlier.listed(location, paths, now, query) returns without
+      and later.listed(location, paths, now, query) returns rows
       and appears_before(without, path, other) {
     prove rows.has(path) and rows.has(other)
 
     // The chosen file belonged above the other.
-    prove earlier.belongs_above(folder, paths, now, query, path, other)
+    prove earlier.belongs_above(location, paths, now, query, path, other)
 
     // The chosen file is no older than it was.
-    ages_after_choosing(earlier, later, chosen_in, chosen, chosen_at, folder, now, path)
+    ages_after_choosing(earlier, later, chosen_in, chosen, chosen_at, location, now, path)
 
     // The other is no younger.
-    ages_after_choosing(earlier, later, chosen_in, chosen, chosen_at, folder, now, other)
+    ages_after_choosing(earlier, later, chosen_in, chosen, chosen_at, location, now, other)
 
     // So the other can't have passed it.
-    prove not later.belongs_above(folder, paths, now, query, other, path)
+    prove not later.belongs_above(location, paths, now, query, other, path)
   }
 }
