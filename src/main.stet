@@ -4,20 +4,12 @@
 import cli
 import io
 import printf
-import screen_io { ScreenIo }
 import system
-import terminal
-import extra/term_ui as ui
-import ./first_gathering
-import ./history { History }
+import ./failure { Failure }
 import ./history_file
-import ./keyboard { Backlog, Keyboard, Typed }
 import ./output
-import ./picker { Picker }
-import ./preview
-import ./ranking { File }
+import ./session { Outcome }
 import ./tree
-import ./view { App }
 
 // Finds a file below FOLDER, or the working folder, from a few of its letters, and prints its path.
 data Options {
@@ -28,83 +20,6 @@ data Options {
 
 Options is cli.Cli {
   given_folder as "FOLDER", print0 as "-0 --print0", query as "-q --query QUERY"
-}
-
-// How long the program has to finish after a signal such as SIGTERM.
-const time_to_stop = 5s
-
-// This is how a shell reports Ctrl-C.
-const canceled_code: u8 = 130
-
-type Failure { message: LogLine }
-
-// What a run began with. The ignored files go by it too, as if they had been gathered then.
-type Start {
-  top: Path,
-  // The absolute path of `top`.
-  location: Text,
-  recent: History,
-  time: Moment,
-}
-
-// Returns the paths that the user picked, which are none after a cancel. The terminal is taken
-// before the files are gathered, or it would act on keys such as Backspace itself. The screen goes
-// there even if standard output is a pipe, as in `vim "$(pick)"`.
-fn pick_on_terminal(options: Options, top: Path, location: Str) -> List<Text> {
-  var selection = List<Text>(), problems = List<Text>()
-  if not Terminal.is_terminal(:input) { _ = terminal.take_over_input() }
-  (_, received) = terminal.take_over_output(() => terminal.full_screen(time_to_stop, screen => {
-    with ScreenIo = screen.io(), Typed = Backlog.new() {
-      selection = gather_and_pick(options, top, location, edit problems)
-    }
-  }))
-
-  for problem in problems { warn(problem) }
-
-  // This takes effect when main returns.
-  if received is some(signal) { Signals.exit_with_signal(signal) }
-  selection
-}
-
-fn gather_and_pick(
-  options: Options,
-  top: Path,
-  location: Str,
-  edit problems: List<Text>,
-) -> List<Text> {
-  // The screen starts with every path that was gathered, and none is added or repeated.
-  claim first_gathering.run.calls.size <= 1
-  claim before run_on_screen(app, _, _) {
-    any first_gathering.run(_, _) returned some(listing) {
-      is_permutation(app.picker.files.map(file => file.path), listing.paths)
-    }
-  }
-
-  // Only the screen is drawn.
-  claim never uses Stdout except [ScreenIo]
-
-  listing = first_gathering.run(top, canceled_code) else return []
-  start = Start { top, location, recent: load_history(edit problems), time: Clock.now() }
-  problems.extend(listing.problems)
-
-  var app = App { picker: Picker.new(start.favor(take listing.paths)) }
-  if options.query is some(query) { app.paste(query.text()) }
-  run_on_screen(edit app, start, edit problems)
-  if app.is_accepted { app.picker.selection() } else { [] }
-}
-
-fn run_on_screen(edit app: App, start: Start, edit problems: List<Text>) {
-  with ScreenIo = Keyboard {} {
-    _ = ui.run_without_undo(ui.Options { theme: view.theme }, (edit provider) => {
-      with ui.View = edit provider {
-        view.show(
-          edit app,
-          path => preview.load(start.top, path),
-          listed => all_files(start, listed, edit problems),
-        )
-      }
-    })
-  }
 }
 
 // On a terminal, a control character in a name would be run as a command.
@@ -139,45 +54,13 @@ fn gone_warning(options: Options, path: Str) -> Text {
 
 fn warn(message: Str) { Log.line("pick: {system.unquoted_line(message)}") }
 
-fn load_history(edit problems: List<Text>) -> History {
-  history_file.load() catch e {
-    problems.push("can't favor recent files: {e}")
-    History {}
-  }
-}
-
-fn Start.favor(self, take paths: List<Text>) -> List<File> {
-  @recent.favor(@location, paths, @time)
-}
-
-// Returns the `listed` files and the ignored ones, and adds any new problem to `problems`. Returns
-// none if a signal came first.
-fn all_files(start: Start, listed: [File], edit problems: List<Text>) -> List<File>? {
-  claim any tree.gather_all(_, _) returned gathered {
-    match (gathered, result) {
-      (some(listing), some(files)) => is_permutation(files.map(file => file.path), listing.paths)
-      else => gathered is none and result is none
-    }
-  }
-
-  // Showing the ignored files never takes another file away.
-  claim if result is some(files) {
-    every file in listed { files.any(other => other.path == file.path) }
-  }
-
-  listing = try tree.gather_all(start.top, Set.of(listed.map(file => file.path)))
-  known = Set.of(problems)
-  problems.append(listing.problems.filter(problem => not known.has(problem)))
-  start.favor(take listing.paths)
-}
-
 fn run(options: Options) -> u8 {
   // A run that ends with 0 has printed once, and a cancel prints nothing.
   claim if succeeds {
     print_selection.calls.size == if result == 0 { 1 } else { 0 }
   }
 
-  claim never uses Stdout except [print_selection, pick_on_terminal]
+  claim never uses Stdout except [print_selection, session.run]
 
   // Only what was printed is remembered.
   claim before history_file.remember(_, chosen, _) { print_selection(_, chosen) returned _ }
@@ -187,11 +70,10 @@ fn run(options: Options) -> u8 {
 
   // A wrong folder is reported without touching the terminal.
   _ = io.Folder.open_to_read(top) catch e { fail Failure { message: "{e}" } }
-  selection = pick_on_terminal(options, top, location) catch e {
-    fail Failure { message: if e is io.Error(_) { "{e}" } else { "can't use the terminal: {e}" } }
-  }
 
-  if selection.is_empty() { return canceled_code }
+  Outcome { selection, problems } = session.run(top, location, options.query?.text())
+  for problem in problems { warn(problem) }
+  if selection.is_empty() { return session.canceled_code }
 
   // These are found first, since whatever reads the output may remove a file at once.
   gone = selection.filter(path => tree.is_gone(top, path))
