@@ -1,5 +1,8 @@
-// The bytes that another program gets for a selection.
+// Prints a selection, for another program or for a person.
+import io
+import printf
 import system
+import ./failure { Failure }
 
 pub table Terminator | byte: u8 {
   newline            | '\n'
@@ -7,11 +10,36 @@ pub table Terminator | byte: u8 {
 }
 
 // A path has the terminator in it, so a reader would take it for two other paths.
-pub data AmbiguousPath { path: Text }
+data AmbiguousPath { path: Text }
 
-// Returns a path that names the file from the working folder. `given_folder` is the user's
-// argument.
-pub fn from_working_folder(given_folder: Str?, path: Str) -> Text {
+// `given_folder` is the user's argument, and the paths are relative to it.
+pub fn print(given_folder: Str?, selection: [Text], terminator: Terminator) {
+  claim if succeeds and Terminal.is_terminal(:output) returned false {
+    io.printed() == encode(given_folder, selection, terminator)
+  }
+
+  is_for_reading = Terminal.is_terminal(:output)
+  printed_folder = given_folder.map(name => as_printed(name, is_for_reading))
+  paths = selection.map(path => as_printed(path, is_for_reading))
+  bytes = encode(printed_folder, paths, terminator) catch e {
+    fail Failure { message: "{e.path} has a line break in it, so it can only be printed with -0" }
+  }
+
+  io.write_stdout(bytes) catch e { fail Failure { message: "can't print the selection: {e}" } }
+}
+
+// Returns a printed path as a message should show it.
+pub fn for_reading(given_folder: Str?, path: Str) -> Text {
+  as_printed(from_working_folder(given_folder, path), is_for_reading: true)
+}
+
+// On a terminal, a control character in a name would be run as a command.
+fn as_printed(name: Str, is_for_reading: Bool) -> Text {
+  if is_for_reading { printf.replace_control_chars(name) } else { name }
+}
+
+// Returns a path that names the file from the working folder.
+fn from_working_folder(given_folder: Str?, path: Str) -> Text {
   claim result.ends_with(path)
 
   joined = match given_folder {
@@ -31,7 +59,7 @@ fn name_bytes(given_folder: Str?, path: Str) -> List<u8> {
   system.raw_name_bytes(from_working_folder(given_folder, path))
 }
 
-pub fn encode(given_folder: Str?, paths: [Text], terminator: Terminator) -> List<u8> {
+fn encode(given_folder: Str?, paths: [Text], terminator: Terminator) -> List<u8> {
   claim fails == paths.any(path => name_bytes(given_folder, path).has(terminator.byte))
   claim if succeeds {
     result == paths.flat_map(path => name_bytes(given_folder, path) + [terminator.byte])
