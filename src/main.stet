@@ -7,8 +7,8 @@ import system
 import ./failure { Failure }
 import ./history_file
 import ./output
+import ./picked_file
 import ./session { Outcome }
-import ./tree
 
 // Finds a file below FOLDER, or the working folder, from a few of its letters, and prints its path.
 data Options {
@@ -54,7 +54,7 @@ fn run(options: Options) -> u8 {
   if selection.is_empty() { return session.canceled_code }
 
   // These are found first, since whatever reads the output may remove a file at once.
-  gone = selection.filter(path => tree.is_gone(top, path))
+  gone = selection.filter(path => picked_file.is_gone(top, path))
   given_folder = options.given_folder?.text()
   output.print(given_folder, selection, if options.print0 { :nul } else { :newline })
   for path in gone {
