@@ -1,4 +1,4 @@
-// Finds the files below a folder, with or without those that git would ignore.
+// Walks a folder, and lists its files with or without those that git would ignore.
 import file_details
 import file_trees
 import io
@@ -14,34 +14,12 @@ pub data Listing {
   problems: List<Text> = [],
 }
 
-// Lists files and links. A link is never followed, so the walk can't leave the folder or loop. If
-// the task is canceled, it returns what it has found so far.
+// Lists the files that aren't ignored. After a cancel, it returns what it has found so far.
 pub fn gather(top: Path) -> Listing {
   folder = io.Folder.open_to_read(top)
   var listing = Listing {}
-  var rules = Rules.for_top(top, folder, edit listing.problems)
-
-  file_trees.walk_in(folder, entry => {
-    if not tasks.yield_now() { return :stop }
-
-    path = system.decode_file_name(entry.relative_path)
-    match entry.event {
-      :found(:folder) => {
-        if rules.skips(path, is_folder: true) { return :skip }
-
-        subfolder = open_subfolder(entry, path, edit listing.problems) else return :skip
-        rules.enter(subfolder, path, edit listing.problems)
-      }
-      :found(:file) | :found(:link) => {
-        if not rules.skips(path, is_folder: false) { listing.paths.push(path) }
-      }
-      :failed(reason) => listing.problems.push("can't read {path}: {reason}")
-      else => {}
-    }
-
-    :enter
-  })
-
+  rules = Rules.for_top(top, folder, edit listing.problems)
+  walk(folder, rules, edit listing)
   listing
 }
 
@@ -55,30 +33,48 @@ pub fn gather_all(top: Path, take listed: Set<Text>) -> Listing? {
   }
 
   var listing = Listing {}
-  walk_without_rules(top, edit listing) catch e { listing.problems.push("can't read {e}") }
+  {
+    folder = io.Folder.open_to_read(top)
+    walk(folder, rules: none, edit listing)
+  } catch e {
+    listing.problems.push("can't read {e}")
+  }
+
   if tasks.is_canceled() { return none }
 
   add_missing(edit listing.paths, listed)
   listing
 }
 
-fn walk_without_rules(top: Path, edit listing: Listing) {
-  file_trees.walk_in(io.Folder.open_to_read(top), entry => {
+// Adds the files and links. A link is never followed, so the walk can't leave the folder or loop.
+fn walk(folder: io.Folder, take rules: Rules?, edit listing: Listing) {
+  file_trees.walk_in(folder, entry => {
+    // Rules can be slow to match, so with them a cancel is looked for at every entry. Without them
+    // a file takes so little time that looking would add about 5%.
+    can_be_slow = rules is not none or entry.event is :found(:folder)
+    if can_be_slow and not tasks.yield_now() { return :stop }
+
     path = system.decode_file_name(entry.relative_path)
     match entry.event {
-      :found(_) if is_dot_git(path) => return :skip
-      :found(:folder) if not tasks.yield_now() => return :stop
-      // It's opened as in `gather`, so that both have the same words for one that can't be read.
-      :found(:folder) => if open_subfolder(entry, path, edit listing.problems) is none {
-        return :skip
+      :found(:folder) => {
+        if is_skipped(rules, path, is_folder: true) { return :skip }
+
+        subfolder = open_subfolder(entry, path, edit listing.problems) else return :skip
+        if edit rules is some(in_force) { in_force.enter(subfolder, path, edit listing.problems) }
       }
-      :found(:file) | :found(:link) => listing.paths.push(path)
+      :found(:file) | :found(:link) => {
+        if not is_skipped(rules, path, is_folder: false) { listing.paths.push(path) }
+      }
       :failed(reason) => listing.problems.push("can't read {path}: {reason}")
       else => {}
     }
 
     :enter
   })
+}
+
+fn is_skipped(rules: Rules?, path: Str, is_folder: Bool) -> Bool {
+  if rules is some(in_force) { in_force.skips(path, is_folder) } else { is_dot_git(path) }
 }
 
 fn add_missing(edit paths: List<Text>, take listed: Set<Text>) {
