@@ -1,10 +1,10 @@
 // The picker's state, and what the user can do to it. It knows nothing of the screen or the disk.
-import parallel
-import ./filter { Filter, passes }
+import ./filter { passes }
 import ./matching
-import ./query_syntax { Query }
-import ./ranking { File, Hit, rank }
+import ./query_syntax
+import ./ranking { File, rank }
 import ./scoring { letters_of }
+import ./shortlist { Shortlist }
 
 pub type Picker {
   // With the ignored ones only while they're shown.
@@ -14,13 +14,7 @@ pub type Picker {
   pub readonly other_files: List<File>? = none,
   // As it was typed.
   pub readonly query: Text,
-  pub readonly parsed: Query,
-  // The list for the letters alone.
-  pub readonly unfiltered: List<Hit>,
-  // Whether each file passes the filters.
-  is_passing: List<Bool>,
-  // One for each row of the list.
-  pub readonly hits: List<Hit>,
+  pub readonly list: Shortlist,
   pub readonly cursor: Size,
   // Paths, and not rows or positions, so no change to the list can disturb them. The oldest is
   // first.
@@ -29,28 +23,25 @@ pub type Picker {
   absent_marks: Set<Text> = Set(),
 }
   // The list depends on nothing but the files and the query.
-  claim @parsed == query_syntax.parse(@query)
-  claim @unfiltered == rank(@files, @parsed.letters)
+  claim @list.query == query_syntax.parse(@query)
+  claim @list.unfiltered == rank(@files, @list.query.letters)
   claim every position, file in @files {
-    if matching.best_score(letters_of(file.path), letters_of(@parsed.letters)) is not none {
-      any hit in @unfiltered { hit.file == position }
+    if matching.best_score(letters_of(file.path), letters_of(@list.query.letters)) is not none {
+      any hit in @list.unfiltered { hit.file == position }
     }
   }
 
-  claim @is_passing.size == @files.size
+  claim @list.is_for(@files)
+  claim @list.hits
+    == @list.unfiltered.filter(hit => passes(@files[hit.file].path, @list.query.filters))
+  claim every hit in @list.hits { ranking.is_hit(@files, @list.query.letters, hit) }
   claim every position, file in @files {
-    @is_passing[position] == passes(file.path, @parsed.filters)
+    @list.hits.any(hit => hit.file == position)
+      == (matching.best_score(letters_of(file.path), letters_of(@list.query.letters)) is not none
+        and passes(file.path, @list.query.filters))
   }
 
-  claim @hits == @unfiltered.filter(hit => passes(@files[hit.file].path, @parsed.filters))
-  claim every hit in @hits { ranking.is_hit(@files, @parsed.letters, hit) }
-  claim every position, file in @files {
-    @hits.any(hit => hit.file == position)
-      == (matching.best_score(letters_of(file.path), letters_of(@parsed.letters)) is not none
-        and passes(file.path, @parsed.filters))
-  }
-
-  claim @cursor < @hits.size or @cursor == 0
+  claim @cursor < @list.hits.size or @cursor == 0
   claim every path in @marks { @marks.count_of(path) == 1 }
 
   // Every mark names a file that was gathered, whether that's shown or out.
@@ -77,34 +68,19 @@ pub fn Picker.new(take files: List<File>) -> Picker {
   claim result.files == files and result.query == "" and result.marks.is_empty()
   claim result.cursor == 0 and not result.shows_ignored and result.other_files is none
 
-  parsed = query_syntax.parse("")
-  unfiltered = rank(files, parsed.letters)
-  is_passing = check_files(files, parsed.filters)
-  hits = unfiltered.filter(hit => is_passing[hit.file])
-  Picker { files, query: "", parsed, unfiltered, is_passing, hits, cursor: 0, marks: [] }
+  var list = Shortlist.empty()
+  list.update(files, query_syntax.parse(""), has_new_files: true)
+  Picker { files, query: "", list, cursor: 0, marks: [] }
 }
 
-fn check_files(files: [File], filters: [Filter]) -> List<Bool> {
-  claim result.size == files.size
-  claim every position, file in files { result[position] == passes(file.path, filters) }
-
-  parallel.filled_by(files.size, position => passes(files[position].path, filters))
-}
-
-// The list is never narrowed from the last one, so it can't depend on how the query was reached.
 pub fn Picker.set_query(edit self, query: Str) {
   claim @query == query and @marks == old @marks and @shows_ignored == old @shows_ignored
   claim @cursor == if query == old @query { old @cursor } else { 0 }
 
   if query == @query { return }
 
-  // Most keys change only the letters or only the filters, and then go through the files just once.
-  parsed = query_syntax.parse(query)
-  if parsed.letters != @parsed.letters { @unfiltered = rank(@files, parsed.letters) }
-  if parsed.filters != @parsed.filters { @is_passing = check_files(@files, parsed.filters) }
-  @hits = @unfiltered.filter(hit => @is_passing[hit.file])
   @query = query
-  @parsed = parsed
+  @list.update(@files, query_syntax.parse(query), has_new_files: false)
   @cursor = 0
 }
 
@@ -133,9 +109,7 @@ pub fn Picker.toggle_ignored(edit self) {
   edit other = @other_files else panic("the ignored files have been gathered")
   swap(edit @files, edit other)
   @shows_ignored = not @shows_ignored
-  @unfiltered = rank(@files, @parsed.letters)
-  @is_passing = check_files(@files, @parsed.filters)
-  @hits = @unfiltered.filter(hit => @is_passing[hit.file])
+  @list.update(@files, @list.query, has_new_files: true)
   @absent_marks = not_among(@files, @marks)
   @cursor = 0
 }
@@ -152,14 +126,14 @@ fn not_among(files: [File], paths: [Text]) -> Set<Text> {
 
 pub fn Picker.move_to(edit self, row: Size) {
   claim @query == old @query and @marks == old @marks and @shows_ignored == old @shows_ignored
-  claim @cursor == if row < @hits.size { row } else { old @cursor }
+  claim @cursor == if row < @list.hits.size { row } else { old @cursor }
 
-  if row < @hits.size { @cursor = row }
+  if row < @list.hits.size { @cursor = row }
 }
 
 pub fn Picker.move_down(edit self) {
   claim @query == old @query and @marks == old @marks and @shows_ignored == old @shows_ignored
-  claim @cursor == max(min(old @cursor + 1, @hits.size - 1), 0)
+  claim @cursor == max(min(old @cursor + 1, @list.hits.size - 1), 0)
 
   @move_to(@cursor + 1)
 }
@@ -175,55 +149,55 @@ pub fn Picker.move_up(edit self) {
 pub fn Picker.toggle_mark(edit self) {
   claim @query == old @query and @cursor == old @cursor and @shows_ignored == old @shows_ignored
   claim every path: Text {
-    is_under_cursor = @cursor < @hits.size and @files[@hits[@cursor].file].path == path
+    is_under_cursor = @cursor < @list.hits.size and @files[@list.hits[@cursor].file].path == path
     @marks.has(path) == ((old @marks).has(path) != is_under_cursor)
   }
 
   // A new mark goes last, and taking one away leaves the others in their order.
-  claim @marks == match @hits.get(@cursor).map(hit => @files[hit.file].path) {
+  claim @marks == match @list.hits.get(@cursor).map(hit => @files[hit.file].path) {
     none => old @marks
     some(path) if (old @marks).has(path) => (old @marks).filter(marked => marked != path)
     some(path) => old @marks + [path]
   }
 
-  if @hits.is_empty() { return }
-  path = @files[@hits[@cursor].file].path
+  if @list.hits.is_empty() { return }
+  path = @files[@list.hits[@cursor].file].path
   if @marks.has(path) { @marks.retain(marked => marked != path) } else { @marks.push(path) }
 }
 
 pub fn Picker.is_marked_at(self, row: Size) -> Bool {
-  require row < @hits.size
+  require row < @list.hits.size
 
-  @marks.has(@files[@hits[row].file].path)
+  @marks.has(@files[@list.hits[row].file].path)
 }
 
 // Returns how many of the marked files the letters, the filters or the ignore rules hide.
 pub fn Picker.hidden_mark_count(self) -> Int {
-  claim result == @marks.count(path => not @hits.any(hit => @files[hit.file].path == path))
+  claim result == @marks.count(path => not @list.hits.any(hit => @files[hit.file].path == path))
 
-  letters = letters_of(@parsed.letters)
+  letters = letters_of(@list.query.letters)
   @marks.count(
     path => @absent_marks.has(path)
-      or not passes(path, @parsed.filters)
+      or not passes(path, @list.query.filters)
       or matching.best_score(letters_of(path), letters) is none
   )
 }
 
 pub fn Picker.path_at(self, row: Size) -> Str {
-  require row < @hits.size
-  claim matching.best_score(letters_of(result), letters_of(@parsed.letters)) is not none
+  require row < @list.hits.size
+  claim matching.best_score(letters_of(result), letters_of(@list.query.letters)) is not none
 
-  @files[@hits[row].file].path
+  @files[@list.hits[row].file].path
 }
 
 // Returns which of `letters_of` a row's path to light up.
 pub fn Picker.highlights_at(self, row: Size) -> List<Size> {
-  require row < @hits.size
-  spec file = @files[@hits[row].file]
-  claim matching.is_placement(letters_of(file.path), letters_of(@parsed.letters), result)
-  claim matching.earned(letters_of(file.path), result) + file.boost == @hits[row].points
+  require row < @list.hits.size
+  spec file = @files[@list.hits[row].file]
+  claim matching.is_placement(letters_of(file.path), letters_of(@list.query.letters), result)
+  claim matching.earned(letters_of(file.path), result) + file.boost == @list.hits[row].points
 
-  matching.best_places(letters_of(@path_at(row)), letters_of(@parsed.letters))
+  matching.best_places(letters_of(@path_at(row)), letters_of(@list.query.letters))
     else panic("every listed path has the query's letters")
 }
 
@@ -231,21 +205,21 @@ pub fn Picker.highlights_at(self, row: Size) -> List<Size> {
 pub fn Picker.selection(self) -> List<Text> {
   claim if not @marks.is_empty() {
     result == @marks
-  } else if not @hits.is_empty() {
-    result.size == 1 and result[0] == @files[@hits[@cursor].file].path
+  } else if not @list.hits.is_empty() {
+    result.size == 1 and result[0] == @files[@list.hits[@cursor].file].path
   } else {
     result.is_empty()
   }
 
   if not @marks.is_empty() { return @marks }
-  if @hits.is_empty() { [] } else { [@path_at(@cursor)] }
+  if @list.hits.is_empty() { [] } else { [@path_at(@cursor)] }
 }
 
 // Deleting what was typed brings back exactly the same list, whatever was marked or moved to in
 // between.
 pub proof fn same_query_gives_same_list(earlier: Picker, later: Picker) {
   require later.files == earlier.files, later.query == earlier.query
-  claim later.hits == earlier.hits
+  claim later.list.hits == earlier.list.hits
 }
 
 // While the ignored files are shown, the list is that of a picker which was given them from the
@@ -253,27 +227,32 @@ pub proof fn same_query_gives_same_list(earlier: Picker, later: Picker) {
 pub proof fn shown_as_if_never_ignored(hidden: Picker, shown: Picker, without_rules: Picker) {
   require shown.is_after_toggling(hidden)
   require hidden.other_files == some(without_rules.files), hidden.query == without_rules.query
-  claim shown.files == without_rules.files and shown.hits == without_rules.hits
-  claim every row in 0..shown.hits.size {
+  claim shown.files == without_rules.files and shown.list.hits == without_rules.list.hits
+  claim every row in 0..shown.list.hits.size {
     shown.highlights_at(row) == without_rules.highlights_at(row)
   }
 }
 
 pub proof fn toggling_twice_gives_same_list(first: Picker, second: Picker, third: Picker) {
   require second.is_after_toggling(first), third.is_after_toggling(second)
-  claim third.files == first.files and third.hits == first.hits and third.marks == first.marks
-  claim every row in 0..third.hits.size { third.highlights_at(row) == first.highlights_at(row) }
+  claim third.files == first.files
+    and third.list.hits == first.list.hits
+    and third.marks == first.marks
+  claim every row in 0..third.list.hits.size {
+    third.highlights_at(row) == first.highlights_at(row)
+  }
 }
 
 // Filters only take paths away. Those that stay keep their order, and light up the same letters.
 pub proof fn filters_only_take_away(plain: Picker, filtered: Picker) {
-  require filtered.files == plain.files, filtered.parsed.letters == plain.parsed.letters
-  require plain.parsed.filters.is_empty()
-  claim filtered.hits
-    == plain.hits.filter(hit => passes(plain.files[hit.file].path, filtered.parsed.filters))
-  claim every row in 0..filtered.hits.size {
-    every plain_row in 0..plain.hits.size {
-      if filtered.hits[row].file == plain.hits[plain_row].file {
+  require filtered.files == plain.files, filtered.list.query.letters == plain.list.query.letters
+  require plain.list.query.filters.is_empty()
+  claim filtered.list.hits == plain.list.hits.filter(
+    hit => passes(plain.files[hit.file].path, filtered.list.query.filters)
+  )
+  claim every row in 0..filtered.list.hits.size {
+    every plain_row in 0..plain.list.hits.size {
+      if filtered.list.hits[row].file == plain.list.hits[plain_row].file {
         filtered.highlights_at(row) == plain.highlights_at(plain_row)
       }
     }

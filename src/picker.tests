@@ -13,7 +13,7 @@ table Letter | text: Str {
 type Step = add(Letter) | delete | down | up | toggle
 
 fn Picker.rows(self) -> List<(Text, List<Size>)> {
-  List.filled_by(@hits.size, row => (copy @path_at(row), @highlights_at(row)))
+  List.filled_by(@list.hits.size, row => (copy @path_at(row), @highlights_at(row)))
 }
 
 fn has_letters(path: Str, typed: [Letter]) -> Bool {

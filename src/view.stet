@@ -65,7 +65,7 @@ fn query_line(input: QueryInput, picker: Picker) {
 
     if picker.shows_ignored { ui.label("+ignored", style: theme.muted) }
     ui.label(
-      "{picker.hits.size.with_commas()}/{picker.files.size.with_commas()}",
+      "{picker.list.hits.size.with_commas()}/{picker.files.size.with_commas()}",
       style: theme.muted,
     )
   })
@@ -73,7 +73,7 @@ fn query_line(input: QueryInput, picker: Picker) {
 
 fn why_empty(picker: Picker) -> Str {
   if picker.files.is_empty() { return "No files here" }
-  if picker.unfiltered.is_empty() {
+  if picker.list.unfiltered.is_empty() {
     "No path has those letters"
   } else {
     "No path passes the filters"
@@ -81,10 +81,10 @@ fn why_empty(picker: Picker) -> Str {
 }
 
 fn file_list(edit picker: Picker) {
-  if picker.hits.is_empty() { return ui.label(why_empty(picker), style: theme.muted) }
+  if picker.list.hits.is_empty() { return ui.label(why_empty(picker), style: theme.muted) }
 
   ui.with_size((columns, _) => {
-    cursor = ui.list("files", picker.hits.size, picker.cursor, takes_focus: false, row => {
+    cursor = ui.list("files", picker.list.hits.size, picker.cursor, takes_focus: false, row => {
       mark = if picker.is_marked_at(row) {
         Run { text: "* ", style: mark_style }
       } else {
@@ -103,7 +103,7 @@ fn file_list(edit picker: Picker) {
 }
 
 fn preview_pane(edit app: App, load_preview: fn(Str) -> Preview) {
-  if app.picker.hits.is_empty() { return }
+  if app.picker.list.hits.is_empty() { return }
   path = app.picker.path_at(app.picker.cursor)
   if app.previewed_path != path {
     app.preview = load_preview(path)
@@ -131,7 +131,7 @@ fn preview_pane(edit app: App, load_preview: fn(Str) -> Preview) {
 
 // Two rows can be shortened to the same letters, so this says which file Enter would pick.
 fn cursor_path(picker: Picker, screen_columns: Size, screen_rows: Size) {
-  if picker.hits.is_empty() { return }
+  if picker.list.hits.is_empty() { return }
   path = scoring.composed(picker.path_at(picker.cursor))
   max_lines = min(screen_rows / 3, screen_rows - reserved_rows)
   for line in path_row.in_full(path, screen_columns, max_lines) {

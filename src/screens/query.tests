@@ -63,7 +63,7 @@ test "however a name's and a query's letters are spelled, the same rows and lett
 
     // What's picked is spelled as it is on the disk.
     expect screen.app.picker.selection()
-      == plain.app.picker.hits.first_items(1).map(hit => mixed[hit.file])
+      == plain.app.picker.list.hits.first_items(1).map(hit => mixed[hit.file])
   }
 }
 
