@@ -4,7 +4,7 @@ import ./matching
 import ./query_syntax
 import ./ranking { File, rank }
 import ./scoring { letters_of }
-import ./shortlist { Shortlist }
+import ./shortlist { Shortlist, matches_query }
 
 pub type Picker {
   // With the ignored ones only while they're shown.
@@ -19,39 +19,32 @@ pub type Picker {
   // Paths, and not rows or positions, so no change to the list can disturb them. The oldest is
   // first.
   pub readonly marks: List<Text>,
-  // Those that aren't among `files`.
+  // The marks that aren't among `files`, because Ctrl-G has taken them out. Without this,
+  // `hidden_mark_count` would have to search the files for each mark.
   absent_marks: Set<Text> = Set(),
 }
-  // The list depends on nothing but the files and the query.
-  claim @list.query == query_syntax.parse(@query)
-  claim @list.unfiltered == rank(@files, @list.query.letters)
+  // The user's rules come first. A file is listed just if it has the letters and passes the
+  // filters.
   claim every position, file in @files {
-    if matching.best_score(letters_of(file.path), letters_of(@list.query.letters)) is not none {
-      any hit in @list.unfiltered { hit.file == position }
-    }
+    @list.hits.any(hit => hit.file == position) == matches_query(file.path, @list.query)
   }
 
-  claim @list.is_for(@files)
-  claim @list.hits
-    == @list.unfiltered.filter(hit => passes(@files[hit.file].path, @list.query.filters))
+  // Each row has the points that its file earns.
   claim every hit in @list.hits { ranking.is_hit(@files, @list.query.letters, hit) }
-  claim every position, file in @files {
-    @list.hits.any(hit => hit.file == position)
-      == (matching.best_score(letters_of(file.path), letters_of(@list.query.letters)) is not none
-        and passes(file.path, @list.query.filters))
-  }
 
+  // The list is the one for the letters alone, less the paths that fail a filter. So it depends on
+  // nothing but the files and the query.
+  claim @list.query == query_syntax.parse(@query)
+  claim @list.hits == rank(@files, @list.query.letters)
+    .filter(hit => passes(@files[hit.file].path, @list.query.filters))
+
+  // The cursor is on a row, if there is one.
   claim @cursor < @list.hits.size or @cursor == 0
+
+  // Every mark names a file that was gathered, whether that's shown or out, and none is repeated.
   claim every path in @marks { @marks.count_of(path) == 1 }
-
-  // Every mark names a file that was gathered, whether that's shown or out.
   claim every path in @marks {
-    @files.any(file => file.path == path)
-      or (@other_files is some(others) and others.any(file => file.path == path))
-  }
-
-  claim every path: Text {
-    @absent_marks.has(path) == (@marks.has(path) and not @files.any(file => file.path == path))
+    has_path(@files, path) or (@other_files is some(others) and has_path(others, path))
   }
 
   // Neither set of files ever changes. They only trade places.
@@ -63,6 +56,14 @@ pub type Picker {
       old @other_files == some(@files) and @other_files == some(old @files)
     }
   }
+
+  // The rest are only steps of the proofs: what's kept to save time is never out of date.
+  claim @list.is_for(@files)
+  claim every path: Text {
+    @absent_marks.has(path) == (@marks.has(path) and not has_path(@files, path))
+  }
+
+spec fn has_path(files: [File], path: Text) -> Bool { files.any(file => file.path == path) }
 
 pub fn Picker.new(take files: List<File>) -> Picker {
   claim result.files == files and result.query == "" and result.marks.is_empty()
@@ -116,7 +117,7 @@ pub fn Picker.toggle_ignored(edit self) {
 
 fn not_among(files: [File], paths: [Text]) -> Set<Text> {
   claim every path: Text {
-    result.has(path) == (paths.has(path) and not files.any(file => file.path == path))
+    result.has(path) == (paths.has(path) and not has_path(files, path))
   }
 
   var absent = Set.of(paths)
@@ -149,7 +150,7 @@ pub fn Picker.move_up(edit self) {
 pub fn Picker.toggle_mark(edit self) {
   claim @query == old @query and @cursor == old @cursor and @shows_ignored == old @shows_ignored
   claim every path: Text {
-    is_under_cursor = @cursor < @list.hits.size and @files[@list.hits[@cursor].file].path == path
+    is_under_cursor = @cursor < @list.hits.size and @file_at(@cursor).path == path
     @marks.has(path) == ((old @marks).has(path) != is_under_cursor)
   }
 
@@ -161,20 +162,29 @@ pub fn Picker.toggle_mark(edit self) {
   }
 
   if @list.hits.is_empty() { return }
-  path = @files[@list.hits[@cursor].file].path
+  path = copy @path_at(@cursor)
   if @marks.has(path) { @marks.retain(marked => marked != path) } else { @marks.push(path) }
+}
+
+fn Picker.file_at(self, row: Size) -> read File {
+  require row < @list.hits.size
+  claim result == @files[@list.hits[row].file]
+
+  @files[@list.hits[row].file]
 }
 
 pub fn Picker.is_marked_at(self, row: Size) -> Bool {
   require row < @list.hits.size
 
-  @marks.has(@files[@list.hits[row].file].path)
+  @marks.has(@path_at(row))
 }
 
 // Returns how many of the marked files the letters, the filters or the ignore rules hide.
 pub fn Picker.hidden_mark_count(self) -> Int {
   claim result == @marks.count(path => not @list.hits.any(hit => @files[hit.file].path == path))
 
+  // This runs for every frame. Matching a few marks again is much quicker than looking for them in
+  // a list that may have a million rows.
   letters = letters_of(@list.query.letters)
   @marks.count(
     path => @absent_marks.has(path)
@@ -187,13 +197,13 @@ pub fn Picker.path_at(self, row: Size) -> Str {
   require row < @list.hits.size
   claim matching.best_score(letters_of(result), letters_of(@list.query.letters)) is not none
 
-  @files[@list.hits[row].file].path
+  @file_at(row).path
 }
 
 // Returns which of `letters_of` a row's path to light up.
 pub fn Picker.highlights_at(self, row: Size) -> List<Size> {
   require row < @list.hits.size
-  spec file = @files[@list.hits[row].file]
+  spec file = @file_at(row)
   claim matching.is_placement(letters_of(file.path), letters_of(@list.query.letters), result)
   claim matching.earned(letters_of(file.path), result) + file.boost == @list.hits[row].points
 
@@ -206,7 +216,7 @@ pub fn Picker.selection(self) -> List<Text> {
   claim if not @marks.is_empty() {
     result == @marks
   } else if not @list.hits.is_empty() {
-    result.size == 1 and result[0] == @files[@list.hits[@cursor].file].path
+    result.size == 1 and result[0] == @file_at(@cursor).path
   } else {
     result.is_empty()
   }

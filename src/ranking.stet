@@ -60,7 +60,7 @@ pub fn rank(files: [File], query: Str) -> List<Hit> {
     }
   }
 
-  claim every i in 1..result.size { result[i - 1].points >= result[i].points }
+  // Each row outranks every row below it, so the points never rise.
   claim every row in 0..result.size {
     every above in 0..row { outranks(files, query, result[above], result[row]) }
   }

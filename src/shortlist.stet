@@ -1,8 +1,10 @@
 // The list for a query, with the work that the next query may be able to keep.
 import parallel
 import ./filter { Filter, passes }
+import ./matching
 import ./query_syntax { Query }
 import ./ranking { File, Hit, rank }
+import ./scoring { letters_of }
 
 pub type Shortlist {
   pub readonly query: Query = Query {},
@@ -16,9 +18,22 @@ pub type Shortlist {
 
 pub fn Shortlist.empty() -> Shortlist { Shortlist {} }
 
+spec fn has_letters(path: Str, query: Query) -> Bool {
+  matching.best_score(letters_of(path), letters_of(query.letters)) is not none
+}
+
+pub spec fn matches_query(path: Str, query: Query) -> Bool {
+  has_letters(path, query) and passes(path, query.filters)
+}
+
 // Nothing that it keeps is out of date.
 pub spec fn Shortlist.is_for(self, files: [File]) -> Bool {
   @unfiltered == rank(files, @query.letters)
+    and (every position, file in files {
+      if has_letters(file.path, @query) {
+        any hit in @unfiltered { hit.file == position }
+      }
+    })
     and @is_passing.size == files.size
     and (every position, file in files {
       @is_passing[position] == passes(file.path, @query.filters)
@@ -30,6 +45,9 @@ pub spec fn Shortlist.is_for(self, files: [File]) -> Bool {
 pub fn Shortlist.update(edit self, files: [File], take query: Query, has_new_files: Bool) {
   proved require has_new_files or @is_for(files)
   claim @query == query and @is_for(files)
+  claim every position, file in files {
+    @hits.any(hit => hit.file == position) == matches_query(file.path, query)
+  }
 
   // Most keys change only the letters or only the filters, and then go through the files just once.
   if has_new_files or query.letters != @query.letters { @unfiltered = rank(files, query.letters) }
