@@ -7,7 +7,7 @@ import ./failure { Failure }
 import ./first_gathering
 import ./history { History }
 import ./history_file
-import ./keyboard { Backlog, Keyboard, Typed }
+import ./keyboard { KeyQueue, KeyQueueReader, SharedKeyQueue }
 import ./picker { Picker }
 import ./preview
 import ./ranking { File }
@@ -42,7 +42,7 @@ pub fn run(top: Path, location: Str, query: Str?) -> Outcome {
   {
     if not Terminal.is_terminal(:input) { _ = terminal.take_over_input() }
     (_, received) = terminal.take_over_output(() => terminal.full_screen(time_to_stop, screen => {
-      with ScreenIo = screen.io(), Typed = Backlog.new() {
+      with ScreenIo = screen.io(), SharedKeyQueue = KeyQueue.new() {
         outcome = gather_and_pick(top, location, query)
       }
     }))
@@ -91,7 +91,7 @@ fn load_history(edit problems: List<Text>) -> History {
 }
 
 fn show(edit app: App, start: Start, edit problems: List<Text>) {
-  with ScreenIo = Keyboard {} {
+  with ScreenIo = KeyQueueReader {} {
     _ = ui.run_without_undo(ui.Options { theme: view.theme }, (edit provider) => {
       with ui.View = edit provider {
         view.show(
