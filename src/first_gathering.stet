@@ -12,6 +12,8 @@ import ./tree { Listing }
 // keys and notice signals.
 const gathering_core = 1
 
+// The listing crosses between the threads here. The claims cover each side, and
+// first_gathering.tests the crossing.
 locked port Gathered = Handover { put, collect }
 
 type Handover { listing: Listing? = none }
