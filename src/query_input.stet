@@ -4,14 +4,17 @@
 // vowel sign. Here it takes back one key, so that the list from before that key returns.
 import unicode
 import extra/tui { Editor, Event, Frame, Run, Style }
-import ./query_syntax { Span }
+import ./query_syntax
 
 pub const filter_style = Style { color: :yellow }
+
+// Where the letter's bytes are in the line.
+type TypedLetter { start: Size, end: Size }
 
 pub type QueryInput {
   editor: Editor,
   // The letters that were typed since the last other edit or move, with the latest at the end.
-  just_typed: List<Span>,
+  just_typed: List<TypedLetter>,
 }
 
 pub fn QueryInput.new() -> QueryInput { QueryInput { editor: Editor.new([]), just_typed: [] } }
@@ -38,13 +41,13 @@ fn QueryInput.type_letter(edit self, letter: Char) {
 
   // It goes in short of the cursor if the last letter shares a cell with what came after that.
   start = min(cursor, @text().common_prefix(earlier).size)
-  @just_typed.push(Span { start, end: start + letter.utf8_size() })
+  @just_typed.push(TypedLetter { start, end: start + letter.utf8_size() })
 }
 
 fn QueryInput.delete_letter(edit self) {
-  if @just_typed.pop() is some(span) {
+  if @just_typed.pop() is some(letter) {
     text = @text()
-    @editor.set_text(text[..span.start], text[span.end..])
+    @editor.set_text(text[..letter.start], text[letter.end..])
   } else {
     _ = @pass_to_editor(:key(:backspace, :plain))
   }

@@ -24,20 +24,27 @@ fn standard(keys: Str) -> (Text, Text, (Int, Int)?) {
   (text, frame.text(), frame.cursor)
 }
 
-test "with plain letters, every key and a paste do what they do in term_ui's own input" {
-  var keys: List<Text> = [backspace, esc + backspace, esc + "\r", paste("a\tb\r\nc\r\rd\x01\n\n")]
-  for name in ["A", "B", "C", "D", "F", "H", "3~", "5~", "1;2A", "1;5C", "1;5D"] {
-    keys.push("\x1b[{name}")
-  }
-
-  for code in u8(0)..32 {
-    if code != 0x1b { keys.extend(["{Char(code)}", "\x1b{Char(code + 96)}"]) }
-  }
-
+fn expect_like_standard(keys: [Text]) {
   for key in keys {
     typed = "one two 語x{left}{left}y{key}{backspace}z"
     expect (key, ours(typed)) == (key, standard(typed))
   }
+}
+
+const control_codes = List.filled_by(32, code => u8(code)).filter(code => code != 0x1b)
+
+test "with plain letters, every key and a paste do what they do in term_ui's own input" {
+  special = ["A", "B", "C", "D", "F", "H", "3~", "5~", "1;2A", "1;5C", "1;5D"]
+  expect_like_standard(special.map(name => "\x1b[{name}"))
+  expect_like_standard(control_codes.map(code => "{Char(code)}"))
+  expect_like_standard([backspace, paste("a\tb\r\nc\r\rd\x01\n\n")])
+}
+
+// In a run these start with Esc, so keyboard.stet cancels before they get here. They're tried
+// because the line handles any event, and doesn't rely on which ones are held back.
+test "keys with Alt do what they do in term_ui's own input" {
+  expect_like_standard(control_codes.map(code => "{esc}{Char(code + 96)}"))
+  expect_like_standard([esc + backspace, esc + "\r"])
 }
 
 test "a long query is scrolled to the cursor" {
