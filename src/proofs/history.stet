@@ -104,6 +104,10 @@ pub proof fn choosing_never_lowers_a_file(
   if earlier.listed(location, paths, now, query) returns without
       and later.listed(location, paths, now, query) returns rows
       and appears_before(without, path, other) {
+    // Both were listed, so they have the letters, and are still listed.
+    prove without.has(path) and without.has(other)
+    prove paths.has(path) and score_of(path, query) is not none
+    prove paths.has(other) and score_of(other, query) is not none
     prove rows.has(path) and rows.has(other)
 
     // The chosen file belonged above the other.
