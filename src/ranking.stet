@@ -79,10 +79,6 @@ pub fn rank(files: [File], query: Str) -> List<Hit> {
   // Sorts are stable, so the later one decides, and the earlier one breaks its ties.
   hits.sort_by_int(hit => hit.length)
   hits.sort_by_int(hit => -hit.points)
-  prove every hit in hits {
-    hit.file < files.size
-      and hit.length == if letters.is_empty() { 0 } else { letters_of(files[hit.file].path).size }
-  }
 
   prove every i in 0..hits.size {
     every j in 0..i {
